@@ -1,0 +1,16 @@
+# Notes
+
+## Open questions
+- Does a rectangle with no cells lie inside a region or outside it? SPEC.md doesn't say, and both
+  are true of it in a sense. It's reported as outside, so that "inside" and "across" always mean that
+  there's a shared cell to paint or to report.
+
+## Rules that must always hold
+1. Uniting, intersecting or subtracting gives just the cells that I'd get by going cell by cell.
+2. Two regions with the same cells have the same rectangles, however I made them: sorted bands of
+   disjoint rectangles, with touching spans joined and matching adjacent bands merged.
+3. When I test a point or a rectangle, the answer is true of the region's cells. Low edges are
+   included, and high ones aren't.
+4. Moving a region moves every cell by the same amount, and moving it back restores it.
+5. Growing a region adds every cell within my margins, and no other.
+6. A coordinate never wraps around or gets clipped. What doesn't fit is refused, and what fits isn't.
