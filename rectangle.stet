@@ -1,0 +1,46 @@
+// Coordinates, rectangles, and the reasons for refusing them.
+
+pub const min_coordinate = -2_147_483_648
+pub const max_coordinate = 2_147_483_647
+
+// The position of an edge. It fits in 32 bits, but is an Int so that callers can do sums with it.
+pub type Coordinate = Int where min_coordinate <= it <= max_coordinate
+
+pub type Refusal = overflow | inverted
+
+pub Refusal is Shown {
+  fn text(self) -> Text {
+    match self {
+      :overflow => "an edge would be outside {min_coordinate} to {max_coordinate}"
+      :inverted => "a rectangle can't have a negative width or height"
+    }
+  }
+}
+
+// The cells with left <= x < right and top <= y < bottom. It has none if its width or height is 0.
+pub data Rect { left: Coordinate, top: Coordinate, right: Coordinate, bottom: Coordinate }
+  where left <= right and top <= bottom
+
+// Makes a rectangle from its edges. Inverted edges are refused, since they usually mean that a
+// size was passed as an edge, and treating that as empty would silently lose cells.
+pub fn Rect.new(left: Int, top: Int, right: Int, bottom: Int) -> Rect fails Refusal {
+  if right < left or bottom < top { fail :inverted }
+  if min(left, top) < min_coordinate or max(right, bottom) > max_coordinate { fail :overflow }
+  Rect { left, top, right, bottom }
+}
+
+// Makes a rectangle from its top left cell and its size.
+pub fn Rect.sized(left: Int, top: Int, width: Int, height: Int) -> Rect fails Refusal {
+  if width < 0 or height < 0 { fail :inverted }
+  right = left.checked_add(width) else fail :overflow
+  bottom = top.checked_add(height) else fail :overflow
+  Rect(left, top, right, bottom)
+}
+
+pub fn Rect.width(self) -> Int { @right - @left }
+
+pub fn Rect.height(self) -> Int { @bottom - @top }
+
+pub fn Rect.is_empty(self) -> Bool { @left == @right or @top == @bottom }
+
+pub fn Rect.has(self, x: Int, y: Int) -> Bool { @left <= x < @right and @top <= y < @bottom }
