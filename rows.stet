@@ -1,0 +1,62 @@
+// One row of a region, as a list of spans from left to right. Spans that would touch are joined, so
+// there's a gap between each and the next.
+
+import ./rectangle { max_coordinate }
+
+// The columns with left <= x < right.
+pub data Span { left: i32, right: i32 } where left < right
+
+pub type Operation = union | intersection | difference
+
+// Whether a cell is in the result, given which of the two operands have it.
+pub fn Operation.keeps(self, in_a: Bool, in_b: Bool) -> Bool {
+  match self {
+    :union => in_a or in_b
+    :intersection => in_a and in_b
+    :difference => in_a and not in_b
+  }
+}
+
+// Whether a sweep has to go on, given which of the two operands have cells left.
+pub fn Operation.may_keep_more(self, more_a: Bool, more_b: Bool) -> Bool {
+  match self {
+    :union => more_a or more_b
+    :intersection => more_a and more_b
+    :difference => more_a
+  }
+}
+
+// The index of the span that has column x, or else of the first one after it.
+pub fn seek(row: [Span], x: Int) -> Size { row.partition_point(span => span.right <= x) }
+
+pub fn has(row: [Span], x: Int) -> Bool { row.get(seek(row, x)) is some(span) and span.left <= x }
+
+// Adds a span to the end of a row, joining it to the last one if they touch.
+fn add_span(edit row: List<Span>, span: Span) {
+  if row.size > 0 and span.left <= row[row.size - 1].right {
+    row[row.size - 1].right = span.right
+  } else {
+    row.push(span)
+  }
+}
+
+// Whether column x is covered, and the column up to which that stays so. `at` is seek(row, x).
+fn run_from(row: [Span], at: Size, x: i32) -> (Bool, i32) {
+  span = row.get(at) else return (false, max_coordinate)
+  if span.left <= x { (true, span.right) } else { (false, span.left) }
+}
+
+// Sweeps two rows from left to right, and replaces `out` with the columns that the operation keeps.
+pub fn combine(operation: Operation, a: [Span], b: [Span], edit out: List<Span>) {
+  out.clear()
+  var x = i32.min_value(), at_a: Size = 0, at_b: Size = 0
+  while operation.may_keep_more(at_a < a.size, at_b < b.size) {
+    (in_a, end_a) = run_from(a, at_a, x)
+    (in_b, end_b) = run_from(b, at_b, x)
+    end = min(end_a, end_b)
+    if operation.keeps(in_a, in_b) { add_span(edit out, Span { left: x, right: end }) }
+    if in_a and end_a == end { at_a += 1 }
+    if in_b and end_b == end { at_b += 1 }
+    x = end
+  }
+}
