@@ -1,8 +1,12 @@
 // Sets of grid cells that are made of rectangles.
+//
+// A region is stored as horizontal bands from top to bottom, each with a row of spans. There's only
+// one way to store any set of cells, so `==` says whether two regions have the same ones.
 
 pub module
 
 import ./rectangle
+import ./rows { Operation, Span }
 
 pub const min_coordinate = rectangle.min_coordinate
 pub const max_coordinate = rectangle.max_coordinate
@@ -10,3 +14,93 @@ pub const max_coordinate = rectangle.max_coordinate
 pub type Coordinate = rectangle.Coordinate
 pub type Rect = rectangle.Rect
 pub type Refusal = rectangle.Refusal
+
+// The lines with top <= y < bottom, which all have the row spans[start..end] of their region.
+data Band { top: i32, bottom: i32, start: Size, end: Size } where top < bottom and start < end
+
+// All the rows share one list, so a region takes two allocations however many bands it has.
+pub type Region { bands: List<Band>, spans: List<Span> }
+
+pub Region is Equal
+
+pub fn Region.empty() -> Region { Region { bands: [], spans: [] } }
+
+pub fn Region.of(rect: Rect) -> Region {
+  var region = Region.empty()
+  if not rect.is_empty() {
+    span = Span { left: i32(rect.left), right: i32(rect.right) }
+    region.add_band(i32(rect.top), i32(rect.bottom), [span])
+  }
+
+  region
+}
+
+pub fn Region.is_empty(self) -> Bool { @bands.is_empty() }
+
+// Whether the region has the cell at (x, y).
+pub fn Region.has(self, x: Int, y: Int) -> Bool {
+  @bands.get(@seek(y)) is some(band) and band.top <= y and rows.has(@row(band), x)
+}
+
+// The region's disjoint rectangles, from top to bottom and then from left to right.
+pub fn Region.rects(self) -> List<Rect> {
+  var rects = List<Rect>()
+  rects.reserve(@spans.size)
+  for band in @bands {
+    for span in @row(band) {
+      rects.push(Rect { left: span.left, top: band.top, right: span.right, bottom: band.bottom })
+    }
+  }
+
+  rects
+}
+
+// The cells that are in either region.
+pub fn Region.union(self, other: Region) -> Region { combine(:union, self, other) }
+
+// The cells that are in both regions.
+pub fn Region.intersection(self, other: Region) -> Region { combine(:intersection, self, other) }
+
+// The cells that are in this region and not in the other.
+pub fn Region.difference(self, other: Region) -> Region { combine(:difference, self, other) }
+
+// Sweeps two regions from top to bottom, stopping wherever a band of either begins or ends.
+fn combine(operation: Operation, a: Region, b: Region) -> Region {
+  var out = Region.empty(), row = List<Span>()
+  var y = i32.min_value(), at_a: Size = 0, at_b: Size = 0
+  while operation.may_keep_more(at_a < a.bands.size, at_b < b.bands.size) {
+    (row_a, end_a) = a.run_from(at_a, y)
+    (row_b, end_b) = b.run_from(at_b, y)
+    end = min(end_a, end_b)
+    rows.combine(operation, row_a, row_b, edit row)
+    out.add_band(y, end, row)
+    if not row_a.is_empty() and end_a == end { at_a += 1 }
+    if not row_b.is_empty() and end_b == end { at_b += 1 }
+    y = end
+  }
+
+  out
+}
+
+fn Region.row(self, band: Band) -> [Span] { @spans[band.start..band.end] }
+
+// The index of the band that has line y, or else of the first one below it.
+fn Region.seek(self, y: Int) -> Size { @bands.partition_point(band => band.bottom <= y) }
+
+// The row at line y, and the line down to which it stays the same. `at` is @seek(y).
+fn Region.run_from(self, at: Size, y: i32) -> ([Span], i32) {
+  band = @bands.get(at) else return ([], max_coordinate)
+  if band.top <= y { (@row(band), band.bottom) } else { ([], band.top) }
+}
+
+// Adds a band below all the others. To keep the region canonical, it drops an empty row, and merges
+// the band into the last one if they touch and have the same row.
+fn Region.add_band(edit self, top: i32, bottom: i32, row: [Span]) {
+  if row.is_empty() { return }
+  if @bands.last() is some(last) and last.bottom == top and @row(last) == row {
+    @bands[@bands.size - 1].bottom = bottom
+  } else {
+    @bands.push(Band { top, bottom, start: @spans.size, end: @spans.size + row.size })
+    @spans.extend(row)
+  }
+}

@@ -1,0 +1,65 @@
+import regions { Rect, Region, max_coordinate, min_coordinate }
+import ./model { Stroke, canonical_rects, draw }
+
+test "a hole splits a rectangle into three bands" {
+  frame = Region.of(Rect(0, 0, 9, 9)).difference(Region.of(Rect(3, 3, 6, 6)))
+  expect frame.rects() == [Rect(0, 0, 9, 3), Rect(0, 3, 3, 6), Rect(6, 3, 9, 6), Rect(0, 6, 9, 9)]
+  expect frame.union(Region.of(Rect(3, 3, 6, 6))).rects() == [Rect(0, 0, 9, 9)]
+}
+
+test "rectangles that only touch have no cell in common" {
+  square = Region.of(Rect(0, 0, 2, 2))
+  other = Region.of(each(Rect(2, 0, 4, 2), Rect(0, 2, 2, 4), Rect(2, 2, 4, 4)))
+  expect square.intersection(other).is_empty()
+  expect square.difference(other) == square
+}
+
+expect Region.of(Rect(3, 0, 3, 9)) == Region.empty()
+
+test "a region can reach every edge of the grid" {
+  (low, high) = (min_coordinate, max_coordinate)
+  grid = Region.of(Rect(low, low, high, high))
+  corners =
+    Region.of(Rect.sized(low, low, 1, 1)).union(Region.of(Rect.sized(high - 1, high - 1, 1, 1)))
+  expect grid.intersection(corners) == corners
+  expect grid.difference(corners).rects() == [
+    Rect(low + 1, low, high, low + 1),
+    Rect(low, low + 1, high, high - 1),
+    Rect(low, high - 1, high - 1, high),
+  ]
+
+  expect grid.has(low, low) and grid.has(high - 1, high - 1)
+  outside = each(low - 1, high, 1 << 32, Int.min_value(), Int.max_value())
+  expect not grid.has(outside, 0) and not grid.has(0, outside)
+}
+
+test "a region has the cells that were drawn, in canonical rectangles" (strokes: List<Stroke>) {
+  (region, cells) = draw(strokes)
+  expect region.rects() == canonical_rects(cells)
+  expect region.is_empty() == cells.is_empty()
+  for y in -6..12 {
+    for x in -6..12 { expect region.has(x, y) == cells.has((x, y)) }
+  }
+}
+
+test "each operation agrees with working cell by cell" (first: List<Stroke>, second: List<Stroke>) {
+  (a, cells_a) = draw(first)
+  (b, cells_b) = draw(second)
+  expect a.union(b).rects() == canonical_rects(cells_a.union(cells_b))
+  expect a.intersection(b).rects() == canonical_rects(cells_a.intersection(cells_b))
+  expect a.difference(b).rects() == canonical_rects(cells_a.difference(cells_b))
+  expect (a == b) == (cells_a == cells_b)
+}
+
+test "the laws of set algebra hold" (
+  first: List<Stroke>,
+  second: List<Stroke>,
+  third: List<Stroke>,
+) {
+  (a, b, c) = (draw(first).0, draw(second).0, draw(third).0)
+  expect a.union(b) == b.union(a)
+  expect a.union(b).union(c) == a.union(b.union(c))
+  expect a.intersection(b.union(c)) == a.intersection(b).union(a.intersection(c))
+  expect a.difference(b.union(c)) == a.difference(b).intersection(a.difference(c))
+  expect a.difference(b).union(a.intersection(b)) == a
+}
