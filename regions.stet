@@ -35,6 +35,16 @@ pub fn Region.of(rect: Rect) -> Region {
   region
 }
 
+// The cells that any of the rectangles has. They can overlap, and be in any order.
+pub fn Region.of_all(rects: [Rect]) -> Region {
+  match rects {
+    [] => Region.empty()
+    [rect] => Region.of(rect)
+    // Uniting halves sweeps each rectangle log n times, where adding them in turn would take n.
+    else => Region.of_all(rects[..rects.size / 2]).union(Region.of_all(rects[rects.size / 2..]))
+  }
+}
+
 pub fn Region.is_empty(self) -> Bool { @bands.is_empty() }
 
 // Whether the region has the cell at (x, y).
@@ -53,6 +63,29 @@ pub fn Region.rects(self) -> List<Rect> {
   }
 
   rects
+}
+
+// The smallest rectangle that has all of the region's cells, or none if the region is empty.
+pub fn Region.bounds(self) -> Rect? {
+  first = try @bands.first()
+  var left = @spans[first.start].left, right = @spans[first.end - 1].right
+  for band in @bands {
+    left = min(left, @spans[band.start].left)
+    right = max(right, @spans[band.end - 1].right)
+  }
+
+  Rect { left, top: first.top, right, bottom: @bands[@bands.size - 1].bottom }
+}
+
+// The number of cells. The whole grid has too many for an Int.
+pub fn Region.area(self) -> u64 {
+  var area: u64 = 0
+  for band in @bands {
+    width = @row(band).sum(span => Int(span.right) - span.left)
+    area += u64(width) * u64(Int(band.bottom) - band.top)
+  }
+
+  area
 }
 
 // The cells that are in either region.

@@ -1,5 +1,5 @@
 import regions { Rect, Region, max_coordinate, min_coordinate }
-import ./model { Stroke, canonical_rects, draw }
+import ./model { Cells, Patch, Stroke, canonical_rects, cells_of, draw }
 
 test "a hole splits a rectangle into three bands" {
   frame = Region.of(Rect(0, 0, 9, 9)).difference(Region.of(Rect(3, 3, 6, 6)))
@@ -62,4 +62,17 @@ test "the laws of set algebra hold" (
   expect a.intersection(b.union(c)) == a.intersection(b).union(a.intersection(c))
   expect a.difference(b.union(c)) == a.difference(b).intersection(a.difference(c))
   expect a.difference(b).union(a.intersection(b)) == a
+}
+
+test "a list of rectangles gives all their cells" (patches: List<Patch>) {
+  rects = patches.map(patch => patch.rect())
+  var cells = Cells()
+  for rect in rects { cells.add_all(cells_of(rect)) }
+  expect Region.of_all(rects).rects() == canonical_rects(cells)
+}
+
+test "a region can be made again from its rectangles, in any order" (strokes: List<Stroke>) {
+  (region, _) = draw(strokes)
+  expect Region.of_all(region.rects()) == region
+  expect Region.of_all(region.rects().reversed()) == region
 }

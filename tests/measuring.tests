@@ -1,0 +1,21 @@
+import regions { Rect, Region, max_coordinate, min_coordinate }
+import ./model { Stroke, draw }
+
+test "the area counts the cells, and the bounds just fit them" (strokes: List<Stroke>) {
+  (region, cells) = draw(strokes)
+  expect region.area() == u64(cells.size)
+  if cells.is_empty() {
+    expect region.bounds() is none
+    return
+  }
+
+  xs = cells.map(cell => cell.0).sorted()
+  ys = cells.map(cell => cell.1).sorted()
+  expect region.bounds() == Rect(xs[0], ys[0], xs[xs.size - 1] + 1, ys[ys.size - 1] + 1)
+}
+
+test "the whole grid can be measured" {
+  grid = Rect(min_coordinate, min_coordinate, max_coordinate, max_coordinate)
+  expect Region.of(grid).bounds() == grid
+  expect Region.of(grid).area() == 18_446_744_065_119_617_025
+}
