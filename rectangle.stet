@@ -6,6 +6,9 @@ pub const max_coordinate = 2_147_483_647
 // The position of an edge. It fits in 32 bits, but is an Int so that callers can do sums with it.
 pub type Coordinate = Int where min_coordinate <= it <= max_coordinate
 
+// Whether a region has all of a rectangle's cells, none of them, or only some.
+pub type Placement = inside | outside | across
+
 pub type Refusal = overflow | inverted
 
 pub Refusal is Shown {

@@ -12,6 +12,7 @@ pub const min_coordinate = rectangle.min_coordinate
 pub const max_coordinate = rectangle.max_coordinate
 
 pub type Coordinate = rectangle.Coordinate
+pub type Placement = rectangle.Placement
 pub type Rect = rectangle.Rect
 pub type Refusal = rectangle.Refusal
 
@@ -50,6 +51,25 @@ pub fn Region.is_empty(self) -> Bool { @bands.is_empty() }
 // Whether the region has the cell at (x, y).
 pub fn Region.has(self, x: Int, y: Int) -> Bool {
   @bands.get(@seek(y)) is some(band) and band.top <= y and rows.has(@row(band), x)
+}
+
+// Whether a rectangle lies inside the region, outside it or across its edge. One that has no cells
+// is outside.
+pub fn Region.locate(self, rect: Rect) -> Placement {
+  if rect.is_empty() { return :outside }
+  columns = Span { left: i32(rect.left), right: i32(rect.right) }
+  var y = i32(rect.top), at = @seek(y), is_partly_in = false, is_partly_out = false
+  while y < rect.bottom {
+    (row, end) = @run_from(at, y)
+    placement = rows.locate(row, columns)
+    if placement != :outside { is_partly_in = true }
+    if placement != :inside { is_partly_out = true }
+    if is_partly_in and is_partly_out { return :across }
+    if not row.is_empty() { at += 1 }
+    y = end
+  }
+
+  if is_partly_in { :inside } else { :outside }
 }
 
 // The region's disjoint rectangles, from top to bottom and then from left to right.

@@ -1,7 +1,7 @@
 // One row of a region, as a list of spans from left to right. Spans that would touch are joined, so
 // there's a gap between each and the next.
 
-import ./rectangle { max_coordinate }
+import ./rectangle { Placement, max_coordinate }
 
 // The columns with left <= x < right.
 pub data Span { left: i32, right: i32 } where left < right
@@ -30,6 +30,13 @@ pub fn Operation.may_keep_more(self, more_a: Bool, more_b: Bool) -> Bool {
 pub fn seek(row: [Span], x: Int) -> Size { row.partition_point(span => span.right <= x) }
 
 pub fn has(row: [Span], x: Int) -> Bool { row.get(seek(row, x)) is some(span) and span.left <= x }
+
+// Where the columns of `wanted` lie in a row. Spans never touch, so only one needs looking at.
+pub fn locate(row: [Span], wanted: Span) -> Placement {
+  span = row.get(seek(row, wanted.left)) else return :outside
+  if wanted.right <= span.left { return :outside }
+  if span.left <= wanted.left and wanted.right <= span.right { :inside } else { :across }
+}
 
 // Adds a span to the end of a row, joining it to the last one if they touch.
 fn add_span(edit row: List<Span>, span: Span) {
