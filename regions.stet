@@ -19,6 +19,10 @@ pub type Refusal = rectangle.Refusal
 // The lines with top <= y < bottom, which all have the row spans[start..end] of their region.
 data Band { top: i32, bottom: i32, start: Size, end: Size } where top < bottom and start < end
 
+fn Band.moved(self, dy: Int) -> Band {
+  Band { ..self, top: i32(@top + dy), bottom: i32(@bottom + dy) }
+}
+
 // All the rows share one list, so a region takes two allocations however many bands it has.
 pub type Region { bands: List<Band>, spans: List<Span> }
 
@@ -116,6 +120,13 @@ pub fn Region.intersection(self, other: Region) -> Region { combine(:intersectio
 
 // The cells that are in this region and not in the other.
 pub fn Region.difference(self, other: Region) -> Region { combine(:difference, self, other) }
+
+// The same shape, dx to the right and dy down. It's refused if any cell would leave the grid.
+pub fn Region.moved(self, dx: Int, dy: Int) -> Region fails Refusal {
+  bounds = @bounds() else return Region.empty()
+  if not bounds.can_move(dx, dy) { fail :overflow }
+  Region { bands: @bands.map(band => band.moved(dy)), spans: @spans.map(span => span.moved(dx)) }
+}
 
 // Sweeps two regions from top to bottom, stopping wherever a band of either begins or ends.
 fn combine(operation: Operation, a: Region, b: Region) -> Region {

@@ -6,6 +6,8 @@ import ./rectangle { Placement, max_coordinate }
 // The columns with left <= x < right.
 pub data Span { left: i32, right: i32 } where left < right
 
+pub fn Span.moved(self, dx: Int) -> Span { Span { left: i32(@left + dx), right: i32(@right + dx) } }
+
 pub type Operation = union | intersection | difference
 
 // Whether a cell is in the result, given which of the two operands have it.
