@@ -9,13 +9,14 @@ pub type Coordinate = Int where min_coordinate <= it <= max_coordinate
 // Whether a region has all of a rectangle's cells, none of them, or only some.
 pub type Placement = inside | outside | across
 
-pub type Refusal = overflow | inverted
+pub type Refusal = overflow | inverted | negative_margin
 
 pub Refusal is Shown {
   fn text(self) -> Text {
     match self {
       :overflow => "an edge would be outside {min_coordinate} to {max_coordinate}"
       :inverted => "a rectangle can't have a negative width or height"
+      :negative_margin => "a margin can't be negative"
     }
   }
 }

@@ -31,4 +31,5 @@ test "an edge has to fit in 32 bits" {
 test "a refusal says what was wrong" {
   expect "{Refusal.overflow}" == "an edge would be outside -2147483648 to 2147483647"
   expect "{Refusal.inverted}" == "a rectangle can't have a negative width or height"
+  expect "{Refusal.negative_margin}" == "a margin can't be negative"
 }

@@ -128,6 +128,36 @@ pub fn Region.moved(self, dx: Int, dy: Int) -> Region fails Refusal {
   Region { bands: @bands.map(band => band.moved(dy)), spans: @spans.map(span => span.moved(dx)) }
 }
 
+// Adds every cell that's at most `horizontal` columns and `vertical` lines from one of the
+// region's, so corners stay square. It's refused if any of those is off the grid.
+pub fn Region.grown(self, horizontal: Int, vertical: Int) -> Region fails Refusal {
+  if horizontal < 0 or vertical < 0 { fail :negative_margin }
+  bounds = @bounds() else return Region.empty()
+  if not (bounds.can_move(-horizontal, -vertical) and bounds.can_move(horizontal, vertical)) {
+    fail :overflow
+  }
+
+  @grown_bands(0, @bands.size, horizontal, vertical)
+}
+
+// Grows @bands[from..to]. Grown bands overlap each other, so they're united by halves.
+fn Region.grown_bands(self, from: Size, to: Size, horizontal: Int, vertical: Int) -> Region {
+  if to - from > 1 {
+    middle = (from + to) / 2
+    upper = @grown_bands(from, middle, horizontal, vertical)
+    return upper.union(@grown_bands(middle, to, horizontal, vertical))
+  }
+
+  band = @bands[from]
+  var out = Region.empty()
+  out.add_band(
+    i32(band.top - vertical),
+    i32(band.bottom + vertical),
+    rows.grown(@row(band), horizontal),
+  )
+  out
+}
+
 // Sweeps two regions from top to bottom, stopping wherever a band of either begins or ends.
 fn combine(operation: Operation, a: Region, b: Region) -> Region {
   var out = Region.empty(), row = List<Span>()

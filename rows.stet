@@ -69,3 +69,13 @@ pub fn combine(operation: Operation, a: [Span], b: [Span], edit out: List<Span>)
     x = end
   }
 }
+
+// The columns that are within `margin` of one of the row's.
+pub fn grown(row: [Span], margin: Int) -> List<Span> {
+  var out = List<Span>()
+  for span in row {
+    add_span(edit out, Span { left: i32(span.left - margin), right: i32(span.right + margin) })
+  }
+
+  out
+}

@@ -68,3 +68,14 @@ pub fn canonical_rects(cells: Cells) -> List<Rect> {
 
   rects
 }
+
+pub fn grow(cells: Cells, horizontal: Int, vertical: Int) -> Cells {
+  var grown = Cells()
+  for (x, y) in cells {
+    for dy in -vertical..=vertical {
+      for dx in -horizontal..=horizontal { grown.add((x + dx, y + dy)) }
+    }
+  }
+
+  grown
+}
