@@ -89,6 +89,9 @@ pub fn Region.rects(self) -> List<Rect> {
   rects
 }
 
+// The size of `rects()`, without making the list.
+pub fn Region.rect_count(self) -> Size { @spans.size }
+
 // The smallest rectangle that has all of the region's cells, or none if the region is empty.
 pub fn Region.bounds(self) -> Rect? {
   first = try @bands.first()

@@ -4,6 +4,7 @@ import ./model { Stroke, draw }
 test "the area counts the cells, and the bounds just fit them" (strokes: List<Stroke>) {
   (region, cells) = draw(strokes)
   expect region.area() == u64(cells.size)
+  expect region.rect_count() == region.rects().size
   if cells.is_empty() {
     expect region.bounds() is none
     return
