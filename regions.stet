@@ -164,13 +164,22 @@ fn Region.grown_bands(self, from: Size, to: Size, horizontal: Int, vertical: Int
 // Sweeps two regions from top to bottom, stopping wherever a band of either begins or ends.
 fn combine(operation: Operation, a: Region, b: Region) -> Region {
   var out = Region.empty(), row = List<Span>()
-  var y = i32.min_value(), at_a: Size = 0, at_b: Size = 0
+  var y = operation.start(a.start(), b.start()), at_a = a.seek(y), at_b = b.seek(y)
   while operation.may_keep_more(at_a < a.bands.size, at_b < b.bands.size) {
     (row_a, end_a) = a.run_from(at_a, y)
     (row_b, end_b) = b.run_from(at_b, y)
     end = min(end_a, end_b)
-    rows.combine(operation, row_a, row_b, edit row)
-    out.add_band(y, end, row)
+
+    // A row that has nothing beside it is copied whole or dropped, with no sweep.
+    if row_b.is_empty() {
+      if operation.keeps(true, false) { out.add_band(y, end, row_a) }
+    } else if row_a.is_empty() {
+      if operation.keeps(false, true) { out.add_band(y, end, row_b) }
+    } else {
+      rows.combine(operation, row_a, row_b, edit row)
+      out.add_band(y, end, row)
+    }
+
     if not row_a.is_empty() and end_a == end { at_a += 1 }
     if not row_b.is_empty() and end_b == end { at_b += 1 }
     y = end
@@ -180,6 +189,8 @@ fn combine(operation: Operation, a: Region, b: Region) -> Region {
 }
 
 fn Region.row(self, band: Band) -> [Span] { @spans[band.start..band.end] }
+
+fn Region.start(self) -> i32 { @bands.first()?.top else max_coordinate }
 
 // The index of the band that has line y, or else of the first one below it.
 fn Region.seek(self, y: Int) -> Size { @bands.partition_point(band => band.bottom <= y) }

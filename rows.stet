@@ -19,6 +19,15 @@ pub fn Operation.keeps(self, in_a: Bool, in_b: Bool) -> Bool {
   }
 }
 
+// Where a sweep can begin, given where each operand's cells do. Nothing before it is kept.
+pub fn Operation.start(self, start_a: i32, start_b: i32) -> i32 {
+  match self {
+    :union => i32.min_value()
+    :intersection => max(start_a, start_b)
+    :difference => start_a
+  }
+}
+
 // Whether a sweep has to go on, given which of the two operands have cells left.
 pub fn Operation.may_keep_more(self, more_a: Bool, more_b: Bool) -> Bool {
   match self {
@@ -49,6 +58,8 @@ fn add_span(edit row: List<Span>, span: Span) {
   }
 }
 
+fn start(row: [Span]) -> i32 { row.first()?.left else max_coordinate }
+
 // Whether column x is covered, and the column up to which that stays so. `at` is seek(row, x).
 fn run_from(row: [Span], at: Size, x: i32) -> (Bool, i32) {
   span = row.get(at) else return (false, max_coordinate)
@@ -58,7 +69,7 @@ fn run_from(row: [Span], at: Size, x: i32) -> (Bool, i32) {
 // Sweeps two rows from left to right, and replaces `out` with the columns that the operation keeps.
 pub fn combine(operation: Operation, a: [Span], b: [Span], edit out: List<Span>) {
   out.clear()
-  var x = i32.min_value(), at_a: Size = 0, at_b: Size = 0
+  var x = operation.start(start(a), start(b)), at_a = seek(a, x), at_b = seek(b, x)
   while operation.may_keep_more(at_a < a.size, at_b < b.size) {
     (in_a, end_a) = run_from(a, at_a, x)
     (in_b, end_b) = run_from(b, at_b, x)
