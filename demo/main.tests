@@ -1,0 +1,32 @@
+import system { FakeLog, FakeStdout }
+
+test "the demo shows what to repaint, and which wires are too close" {
+  var stdout = FakeStdout.new()
+  code = with Console = edit stdout, Log = FakeLog.new() { main() }
+  expect code == 0
+  expect stdout.out.utf8_lossy() == """
+    A window (W) has moved, and exposed the desktop (!):
+    ....................
+    .!!!!!!!!!!!!.......
+    .!!!!!WWWWWWWWWWWW..
+    .!!!!!WWWWWWWWWWWW..
+    .!!!!!WWWWWWWWWWWW..
+    ......WWWWWWWWWWWW..
+    ....................
+    repaint 12 by 1 at (1, 1)
+    repaint 5 by 3 at (1, 2)
+    part of the icon needs repainting
+
+    A signal (s) has to leave 2 cells clear around the power (P), but doesn't (!):
+    ....................
+    .PPPPPPPPPPPPPPPPPP.
+    .........PP.........
+    .........PP......!!.
+    .................ss.
+    .ssssss!!!!!!ssssss.
+    ....................
+    violation of 2 by 1 at (17, 3)
+    violation of 6 by 1 at (7, 5)
+
+    """
+}
