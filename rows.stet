@@ -8,6 +8,22 @@ pub data Span { left: i32, right: i32 } where left < right
 
 pub fn Span.moved(self, dx: Int) -> Span { Span { left: i32(@left + dx), right: i32(@right + dx) } }
 
+pub spec fn is_canonical(row: [Span]) -> Bool {
+  every j in 0..row.size {
+    every i in 0..j { row[i].right < row[j].left }
+  }
+}
+
+// What a row means. Every claim about its columns comes down to this.
+pub spec fn covers(row: [Span], x: Int) -> Bool {
+  any span in row { span.left <= x < span.right }
+}
+
+// Whether the spans before `at` are just those that end by column x.
+spec fn is_position(row: [Span], at: Int, x: Int) -> Bool {
+  0 <= at <= row.size and every i in 0..row.size { (i < at) == (row[i].right <= x) }
+}
+
 pub type Operation = union | intersection | difference
 
 // Whether a cell is in the result, given which of the two operands have it.
@@ -38,19 +54,44 @@ pub fn Operation.may_keep_more(self, more_a: Bool, more_b: Bool) -> Bool {
 }
 
 // The index of the span that has column x, or else of the first one after it.
-pub fn seek(row: [Span], x: Int) -> Size { row.partition_point(span => span.right <= x) }
+fn seek(row: [Span], x: Int) -> Size {
+  proved require is_canonical(row)
+  claim is_position(row, result, x)
 
-pub fn has(row: [Span], x: Int) -> Bool { row.get(seek(row, x)) is some(span) and span.left <= x }
+  row.partition_point(span => span.right <= x)
+}
+
+pub fn has(row: [Span], x: Int) -> Bool {
+  proved require is_canonical(row)
+  claim result == covers(row, x)
+
+  row.get(seek(row, x)) is some(span) and span.left <= x
+}
 
 // Where the columns of `wanted` lie in a row. Spans never touch, so only one needs looking at.
 pub fn locate(row: [Span], wanted: Span) -> Placement {
+  proved require is_canonical(row)
+  claim (result == :inside) == every x in wanted.left..wanted.right { covers(row, x) }
+  claim (result == :outside) == every x in wanted.left..wanted.right { not covers(row, x) }
+
   span = row.get(seek(row, wanted.left)) else return :outside
   if wanted.right <= span.left { return :outside }
+  prove covers(row, max(span.left, wanted.left))
+  prove not covers(row, span.right)
+  prove if wanted.left < span.left { not covers(row, wanted.left) }
   if span.left <= wanted.left and wanted.right <= span.right { :inside } else { :across }
 }
 
 // Adds a span to the end of a row, joining it to the last one if they touch.
 fn add_span(edit row: List<Span>, span: Span) {
+  proved require is_canonical(row)
+  proved require if row.last() is some(last) { last.left <= span.left and last.right <= span.right }
+  claim is_canonical(row)
+  claim row.last() is some(last) and last.left <= span.left and last.right == span.right
+  claim every x: Int {
+    covers(row, x) == (covers(old row, x) or span.left <= x < span.right)
+  }
+
   if row.size > 0 and span.left <= row[row.size - 1].right {
     row[row.size - 1].right = span.right
   } else {
@@ -62,15 +103,38 @@ fn start(row: [Span]) -> i32 { row.first()?.left else max_coordinate }
 
 // Whether column x is covered, and the column up to which that stays so. `at` is seek(row, x).
 fn run_from(row: [Span], at: Size, x: i32) -> (Bool, i32) {
+  proved require is_canonical(row) and is_position(row, at, x)
+  spec is_covered = result.0
+  spec end = result.1
+  claim every column in x..end { covers(row, column) == is_covered }
+  claim x < end or (at == row.size and x == max_coordinate)
+  claim every next in x..=end {
+    is_position(row, if is_covered and next == end { at + 1 } else { at }, next)
+  }
+
   span = row.get(at) else return (false, max_coordinate)
   if span.left <= x { (true, span.right) } else { (false, span.left) }
 }
 
 // Sweeps two rows from left to right, and replaces `out` with the columns that the operation keeps.
 pub fn combine(operation: Operation, a: [Span], b: [Span], edit out: List<Span>) {
+  proved require is_canonical(a) and is_canonical(b)
+  claim is_canonical(out)
+  claim every column: Int {
+    covers(out, column) == operation.keeps(covers(a, column), covers(b, column))
+  }
+
   out.clear()
   var x = operation.start(start(a), start(b)), at_a = seek(a, x), at_b = seek(b, x)
   while operation.may_keep_more(at_a < a.size, at_b < b.size) {
+    invariant is_position(a, at_a, x) and is_position(b, at_b, x)
+    invariant is_canonical(out) and if out.last() is some(last) { last.right <= x }
+    invariant every column: Int {
+      covers(out, column) == (column < x and operation.keeps(covers(a, column), covers(b, column)))
+    }
+
+    decreases max_coordinate - x
+
     (in_a, end_a) = run_from(a, at_a, x)
     (in_b, end_b) = run_from(b, at_b, x)
     end = min(end_a, end_b)
@@ -83,8 +147,23 @@ pub fn combine(operation: Operation, a: [Span], b: [Span], edit out: List<Span>)
 
 // The columns that are within `margin` of one of the row's.
 pub fn grown(row: [Span], margin: Int) -> List<Span> {
+  proved require is_canonical(row) and margin >= 0
+  claim is_canonical(result) and result.is_empty() == row.is_empty()
+  claim every x: Int {
+    covers(result, x) == any span in row { span.left - margin <= x < span.right + margin }
+  }
+
   var out = List<Span>()
-  for span in row {
+  for at, span in row {
+    invariant is_canonical(out) and out.is_empty() == (at == 0)
+    invariant if out.last() is some(last) {
+      last.left <= row[at - 1].left - margin and last.right == row[at - 1].right + margin
+    }
+
+    invariant every x: Int {
+      covers(out, x) == any i in 0..at { row[i].left - margin <= x < row[i].right + margin }
+    }
+
     add_span(edit out, Span { left: i32(span.left - margin), right: i32(span.right + margin) })
   }
 
