@@ -25,12 +25,47 @@ fn Band.moved(self, dy: Int) -> Band {
 
 // All the rows share one list, so a region takes two allocations however many bands it has.
 pub type Region { bands: List<Band>, spans: List<Span> }
+  // The rows fill the list of spans, in order.
+  claim every band in @bands { band.end <= @spans.size }
+  claim @spans.size == (@bands.last()?.end else 0)
+  claim every i in 0..@bands.size {
+    @bands[i].start == if i == 0 { 0 } else { @bands[i - 1].end }
+  }
+  // Bands are sorted and disjoint, and so are the spans of each, which never touch.
+  claim every j in 0..@bands.size {
+    every i in 0..j { @bands[i].bottom <= @bands[j].top }
+  }
+  claim every band in @bands { rows.is_canonical(@spans[band.start..band.end]) }
+  // Bands that touch have different rows.
+  claim every i in 1..@bands.size { not can_merge(@spans, @bands[i - 1], @bands[i]) }
 
 pub Region is Equal
 
-pub fn Region.empty() -> Region { Region { bands: [], spans: [] } }
+spec fn can_merge(spans: [Span], upper: Band, lower: Band) -> Bool {
+  require upper.end <= spans.size and lower.end <= spans.size
+
+  upper.bottom == lower.top and spans[upper.start..upper.end] == spans[lower.start..lower.end]
+}
+
+// What a region means. Every claim about its cells comes down to this.
+pub spec fn Region.covers(self, x: Int, y: Int) -> Bool {
+  any band in @bands { band.top <= y < band.bottom and rows.covers(@row(band), x) }
+}
+
+// Whether the bands before `at` are just those that end by line y.
+spec fn Region.is_position(self, at: Int, y: Int) -> Bool {
+  0 <= at <= @bands.size and every i in 0..@bands.size { (i < at) == (@bands[i].bottom <= y) }
+}
+
+pub fn Region.empty() -> Region {
+  claim every x: Int, y: Int { not result.covers(x, y) }
+
+  Region { bands: [], spans: [] }
+}
 
 pub fn Region.of(rect: Rect) -> Region {
+  claim every x: Int, y: Int { result.covers(x, y) == rect.has(x, y) }
+
   var region = Region.empty()
   if not rect.is_empty() {
     span = Span { left: i32(rect.left), right: i32(rect.right) }
@@ -42,6 +77,12 @@ pub fn Region.of(rect: Rect) -> Region {
 
 // The cells that any of the rectangles has. They can overlap, and be in any order.
 pub fn Region.of_all(rects: [Rect]) -> Region {
+  claim every x: Int, y: Int {
+    result.covers(x, y) == any rect in rects { rect.has(x, y) }
+  }
+
+  decreases rects.size
+
   match rects {
     [] => Region.empty()
     [rect] => Region.of(rect)
@@ -54,6 +95,8 @@ pub fn Region.is_empty(self) -> Bool { @bands.is_empty() }
 
 // Whether the region has the cell at (x, y).
 pub fn Region.has(self, x: Int, y: Int) -> Bool {
+  claim result == @covers(x, y)
+
   @bands.get(@seek(y)) is some(band) and band.top <= y and rows.has(@row(band), x)
 }
 
@@ -116,13 +159,29 @@ pub fn Region.area(self) -> u64 {
 }
 
 // The cells that are in either region.
-pub fn Region.union(self, other: Region) -> Region { combine(:union, self, other) }
+pub fn Region.union(self, other: Region) -> Region {
+  claim every x: Int, y: Int { result.covers(x, y) == (@covers(x, y) or other.covers(x, y)) }
+
+  combine(:union, self, other)
+}
 
 // The cells that are in both regions.
-pub fn Region.intersection(self, other: Region) -> Region { combine(:intersection, self, other) }
+pub fn Region.intersection(self, other: Region) -> Region {
+  claim every x: Int, y: Int {
+    result.covers(x, y) == (@covers(x, y) and other.covers(x, y))
+  }
+
+  combine(:intersection, self, other)
+}
 
 // The cells that are in this region and not in the other.
-pub fn Region.difference(self, other: Region) -> Region { combine(:difference, self, other) }
+pub fn Region.difference(self, other: Region) -> Region {
+  claim every x: Int, y: Int {
+    result.covers(x, y) == (@covers(x, y) and not other.covers(x, y))
+  }
+
+  combine(:difference, self, other)
+}
 
 // The same shape, dx to the right and dy down. It's refused if any cell would leave the grid.
 pub fn Region.moved(self, dx: Int, dy: Int) -> Region fails Refusal {
@@ -145,6 +204,9 @@ pub fn Region.grown(self, horizontal: Int, vertical: Int) -> Region fails Refusa
 
 // Grows @bands[from..to]. Grown bands overlap each other, so they're united by halves.
 fn Region.grown_bands(self, from: Size, to: Size, horizontal: Int, vertical: Int) -> Region {
+  require from < to <= @bands.size and horizontal >= 0 and vertical >= 0
+  decreases to - from
+
   if to - from > 1 {
     middle = (from + to) / 2
     upper = @grown_bands(from, middle, horizontal, vertical)
@@ -163,9 +225,21 @@ fn Region.grown_bands(self, from: Size, to: Size, horizontal: Int, vertical: Int
 
 // Sweeps two regions from top to bottom, stopping wherever a band of either begins or ends.
 fn combine(operation: Operation, a: Region, b: Region) -> Region {
+  claim every x: Int, line: Int {
+    result.covers(x, line) == operation.keeps(a.covers(x, line), b.covers(x, line))
+  }
+
   var out = Region.empty(), row = List<Span>()
   var y = operation.start(a.start(), b.start()), at_a = a.seek(y), at_b = b.seek(y)
   while operation.may_keep_more(at_a < a.bands.size, at_b < b.bands.size) {
+    invariant a.is_position(at_a, y) and b.is_position(at_b, y)
+    invariant if out.bands.last() is some(last) { last.bottom <= y }
+    invariant every x: Int, line: Int {
+      out.covers(x, line) == (line < y and operation.keeps(a.covers(x, line), b.covers(x, line)))
+    }
+
+    decreases max_coordinate - y
+
     (row_a, end_a) = a.run_from(at_a, y)
     (row_b, end_b) = b.run_from(at_b, y)
     end = min(end_a, end_b)
@@ -193,10 +267,27 @@ fn Region.row(self, band: Band) -> [Span] { @spans[band.start..band.end] }
 fn Region.start(self) -> i32 { @bands.first()?.top else max_coordinate }
 
 // The index of the band that has line y, or else of the first one below it.
-fn Region.seek(self, y: Int) -> Size { @bands.partition_point(band => band.bottom <= y) }
+fn Region.seek(self, y: Int) -> Size {
+  claim @is_position(result, y)
+
+  @bands.partition_point(band => band.bottom <= y)
+}
 
 // The row at line y, and the line down to which it stays the same. `at` is @seek(y).
 fn Region.run_from(self, at: Size, y: i32) -> ([Span], i32) {
+  proved require @is_position(at, y)
+  spec row = result.0
+  spec end = result.1
+  claim rows.is_canonical(row)
+  claim every x: Int, line: Int {
+    if y <= line < end { @covers(x, line) == rows.covers(row, x) }
+  }
+
+  claim y < end or (at == @bands.size and y == max_coordinate)
+  claim every next in y..=end {
+    @is_position(if not row.is_empty() and next == end { at + 1 } else { at }, next)
+  }
+
   band = @bands.get(at) else return ([], max_coordinate)
   if band.top <= y { (@row(band), band.bottom) } else { ([], band.top) }
 }
@@ -204,6 +295,13 @@ fn Region.run_from(self, at: Size, y: i32) -> ([Span], i32) {
 // Adds a band below all the others. To keep the region canonical, it drops an empty row, and merges
 // the band into the last one if they touch and have the same row.
 fn Region.add_band(edit self, top: i32, bottom: i32, row: [Span]) {
+  proved require top < bottom and rows.is_canonical(row)
+  proved require if @bands.last() is some(last) { last.bottom <= top }
+  claim if @bands.last() is some(last) { last.bottom <= bottom }
+  claim every x: Int, y: Int {
+    @covers(x, y) == ((old self).covers(x, y) or (top <= y < bottom and rows.covers(row, x)))
+  }
+
   if row.is_empty() { return }
   if @bands.last() is some(last) and last.bottom == top and @row(last) == row {
     @bands[@bands.size - 1].bottom = bottom
