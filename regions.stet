@@ -23,6 +23,10 @@ fn Band.moved(self, dy: Int) -> Band {
   Band { ..self, top: i32(@top + dy), bottom: i32(@bottom + dy) }
 }
 
+fn rect_of(band: Band, span: Span) -> Rect {
+  Rect { left: span.left, top: band.top, right: span.right, bottom: band.bottom }
+}
+
 // All the rows share one list, so a region takes two allocations however many bands it has.
 pub type Region { bands: List<Band>, spans: List<Span> }
   // The rows fill the list of spans, in order.
@@ -50,6 +54,18 @@ spec fn can_merge(spans: [Span], upper: Band, lower: Band) -> Bool {
 // What a region means. Every claim about its cells comes down to this.
 pub spec fn Region.covers(self, x: Int, y: Int) -> Bool {
   any band in @bands { band.top <= y < band.bottom and rows.covers(@row(band), x) }
+}
+
+// No rectangle is empty, and each is either below an earlier one, or level with it and after a gap.
+spec fn is_banded(rects: [Rect]) -> Bool {
+  every j, later in rects {
+    not later.is_empty() and every earlier in rects[..j] {
+      earlier.bottom <= later.top
+        or (earlier.top == later.top
+          and earlier.bottom == later.bottom
+          and earlier.right < later.left)
+    }
+  }
 }
 
 // Whether the bands before `at` are just those that end by line y.
@@ -91,7 +107,12 @@ pub fn Region.of_all(rects: [Rect]) -> Region {
   }
 }
 
-pub fn Region.is_empty(self) -> Bool { @bands.is_empty() }
+pub fn Region.is_empty(self) -> Bool {
+  claim result == every x: Int, y: Int { not @covers(x, y) }
+
+  prove if @bands.first() is some(band) { @covers(@row(band)[0].left, band.top) }
+  @bands.is_empty()
+}
 
 // Whether the region has the cell at (x, y).
 pub fn Region.has(self, x: Int, y: Int) -> Bool {
@@ -103,12 +124,35 @@ pub fn Region.has(self, x: Int, y: Int) -> Bool {
 // Whether a rectangle lies inside the region, outside it or across its edge. One that has no cells
 // is outside.
 pub fn Region.locate(self, rect: Rect) -> Placement {
+  claim (result == :outside) == every x: Int, y: Int {
+    if rect.has(x, y) { not @covers(x, y) }
+  }
+
+  claim (result == :inside)
+    == (not rect.is_empty() and every x: Int, y: Int {
+      if rect.has(x, y) { @covers(x, y) }
+    })
+
   if rect.is_empty() { return :outside }
   columns = Span { left: i32(rect.left), right: i32(rect.right) }
   var y = i32(rect.top), at = @seek(y), is_partly_in = false, is_partly_out = false
   while y < rect.bottom {
+    invariant rect.top <= y and @is_position(at, y)
+    invariant not (is_partly_in and is_partly_out)
+    invariant (y > rect.top) == (is_partly_in or is_partly_out)
+    invariant every x: Int, line: Int {
+      if rect.has(x, line) and line < y { @covers(x, line) == is_partly_in }
+    }
+
+    decreases max_coordinate - y
+
     (row, end) = @run_from(at, y)
     placement = rows.locate(row, columns)
+    prove @covers(rect.left, rect.top) == is_partly_in or y == rect.top
+    prove every x in rect.left..rect.right {
+      rect.has(x, y) and @covers(x, y) == rows.covers(row, x)
+    }
+
     if placement != :outside { is_partly_in = true }
     if placement != :inside { is_partly_out = true }
     if is_partly_in and is_partly_out { return :across }
@@ -116,16 +160,52 @@ pub fn Region.locate(self, rect: Rect) -> Placement {
     y = end
   }
 
+  prove @covers(rect.left, rect.top) == is_partly_in
   if is_partly_in { :inside } else { :outside }
 }
 
 // The region's disjoint rectangles, from top to bottom and then from left to right.
 pub fn Region.rects(self) -> List<Rect> {
+  claim is_banded(result)
+  claim result.size == @rect_count()
+  claim every x: Int, y: Int {
+    @covers(x, y) == any rect in result { rect.has(x, y) }
+  }
+
+  claim every band in @bands {
+    every i in band.start..band.end { result[i] == rect_of(band, @spans[i]) }
+  }
+
   var rects = List<Rect>()
   rects.reserve(@spans.size)
-  for band in @bands {
-    for span in @row(band) {
-      rects.push(Rect { left: span.left, top: band.top, right: span.right, bottom: band.bottom })
+  for at, band in @bands {
+    invariant rects.size == if at == 0 { 0 } else { @bands[at - 1].end }
+    invariant every done in @bands[..at] {
+      done.end <= rects.size
+        and every i in done.start..done.end { rects[i] == rect_of(done, @spans[i]) }
+    }
+
+    invariant every x: Int, y: Int {
+      (any rect in rects { rect.has(x, y) })
+        == (@covers(x, y) and at > 0 and y < @bands[at - 1].bottom)
+    }
+
+    invariant is_banded(rects)
+    invariant every rect in rects { at > 0 and rect.bottom <= @bands[at - 1].bottom }
+
+    spec above = rects
+    row = @row(band)
+    for count, span in row {
+      invariant rects == above + row[..count].map(done => rect_of(band, done))
+
+      rects.push(rect_of(band, span))
+    }
+
+    prove every i in 0..row.size { rects[above.size + i] == rect_of(band, row[i]) }
+    prove every x: Int, y: Int {
+      (any rect in rects { rect.has(x, y) })
+        == ((any rect in above { rect.has(x, y) })
+          or (band.top <= y < band.bottom and rows.covers(row, x)))
     }
   }
 
