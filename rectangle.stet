@@ -28,6 +28,13 @@ pub data Rect { left: Coordinate, top: Coordinate, right: Coordinate, bottom: Co
 // Makes a rectangle from its edges. Inverted edges are refused, since they usually mean that a
 // size was passed as an edge, and treating that as empty would silently lose cells.
 pub fn Rect.new(left: Int, top: Int, right: Int, bottom: Int) -> Rect fails Refusal {
+  claim succeeds
+    == (min_coordinate <= left <= right <= max_coordinate
+      and min_coordinate <= top <= bottom <= max_coordinate)
+  claim if succeeds {
+    (result.left, result.top, result.right, result.bottom) == (left, top, right, bottom)
+  }
+
   if right < left or bottom < top { fail :inverted }
   if min(left, top) < min_coordinate or max(right, bottom) > max_coordinate { fail :overflow }
   Rect { left, top, right, bottom }
@@ -35,6 +42,13 @@ pub fn Rect.new(left: Int, top: Int, right: Int, bottom: Int) -> Rect fails Refu
 
 // Makes a rectangle from its top left cell and its size.
 pub fn Rect.sized(left: Int, top: Int, width: Int, height: Int) -> Rect fails Refusal {
+  claim succeeds
+    == (min_coordinate <= left <= left + width <= max_coordinate
+      and min_coordinate <= top <= top + height <= max_coordinate)
+  claim if succeeds {
+    (result.left, result.top, result.width(), result.height()) == (left, top, width, height)
+  }
+
   if width < 0 or height < 0 { fail :inverted }
   right = left.checked_add(width) else fail :overflow
   bottom = top.checked_add(height) else fail :overflow

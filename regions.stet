@@ -56,6 +56,35 @@ pub spec fn Region.covers(self, x: Int, y: Int) -> Bool {
   any band in @bands { band.top <= y < band.bottom and rows.covers(@row(band), x) }
 }
 
+pub spec fn Region.lies_within(self, rect: Rect) -> Bool {
+  every x: Int, y: Int {
+    if @covers(x, y) { rect.has(x, y) }
+  }
+}
+
+pub spec fn Region.touches_each_edge(self, rect: Rect) -> Bool {
+  (any y: Int { @covers(rect.left, y) })
+    and (any y: Int { @covers(rect.right - 1, y) })
+    and (any x: Int { @covers(x, rect.top) })
+    and (any x: Int { @covers(x, rect.bottom - 1) })
+}
+
+// Whether some Rect can have the cell at (x, y).
+pub spec fn is_on_grid(x: Int, y: Int) -> Bool {
+  min_coordinate <= x < max_coordinate and min_coordinate <= y < max_coordinate
+}
+
+proof fn band_ends_are_covered(region: Region, at: Int) {
+  require 0 <= at < region.bands.size
+
+  spec band = region.bands[at]
+  claim region.covers(region.spans[band.start].left, band.top)
+  claim region.covers(region.spans[band.end - 1].right - 1, band.bottom - 1)
+
+  prove region.row(band)[0] == region.spans[band.start]
+  prove region.row(band)[band.end - band.start - 1] == region.spans[band.end - 1]
+}
+
 // No rectangle is empty, and each is either below an earlier one, or level with it and after a gap.
 spec fn is_banded(rects: [Rect]) -> Bool {
   every j, later in rects {
@@ -217,9 +246,22 @@ pub fn Region.rect_count(self) -> Size { @spans.size }
 
 // The smallest rectangle that has all of the region's cells, or none if the region is empty.
 pub fn Region.bounds(self) -> Rect? {
+  claim (result is none) == @is_empty()
+  claim if result is some(bounds) { @lies_within(bounds) and @touches_each_edge(bounds) }
+
   first = try @bands.first()
   var left = @spans[first.start].left, right = @spans[first.end - 1].right
-  for band in @bands {
+  proof band_ends_are_covered(self, 0)
+  proof band_ends_are_covered(self, @bands.size - 1)
+  for at, band in @bands {
+    invariant left < right
+    invariant every done in @bands[..at] {
+      left <= @spans[done.start].left and @spans[done.end - 1].right <= right
+    }
+
+    invariant (any y: Int { @covers(left, y) }) and (any y: Int { @covers(right - 1, y) })
+
+    proof band_ends_are_covered(self, at)
     left = min(left, @spans[band.start].left)
     right = max(right, @spans[band.end - 1].right)
   }
@@ -265,9 +307,38 @@ pub fn Region.difference(self, other: Region) -> Region {
 
 // The same shape, dx to the right and dy down. It's refused if any cell would leave the grid.
 pub fn Region.moved(self, dx: Int, dy: Int) -> Region fails Refusal {
+  claim succeeds == every x: Int, y: Int {
+    if @covers(x, y) { is_on_grid(x + dx, y + dy) }
+  }
+
+  claim if fails { fails :overflow }
+  claim if succeeds {
+    every x: Int, y: Int { result.covers(x, y) == @covers(x - dx, y - dy) }
+  }
+
   bounds = @bounds() else return Region.empty()
   if not bounds.can_move(dx, dy) { fail :overflow }
-  Region { bands: @bands.map(band => band.moved(dy)), spans: @spans.map(span => span.moved(dx)) }
+  bands = @bands.map(band => band.moved(dy))
+  spans = @spans.map(span => span.moved(dx))
+  prove every band in @bands { rows.is_moved(@row(band), spans[band.start..band.end], dx) }
+  prove every band in @bands {
+    rows.is_canonical(spans[band.start..band.end]) and every x: Int {
+      rows.covers(spans[band.start..band.end], x) == rows.covers(@row(band), x - dx)
+    }
+  } by {
+    rows.moving_keeps_shape(@row(band), spans[band.start..band.end], dx)
+  }
+
+  prove every i in 1..bands.size { not can_merge(spans, bands[i - 1], bands[i]) } by {
+    rows.moving_keeps_rows_apart(
+      @row(@bands[i - 1]),
+      @row(@bands[i]),
+      spans[bands[i].start..bands[i].end],
+      dx,
+    )
+  }
+
+  Region { bands, spans }
 }
 
 // Adds every cell that's at most `horizontal` columns and `vertical` lines from one of the
