@@ -56,6 +56,36 @@ pub spec fn Region.covers(self, x: Int, y: Int) -> Bool {
   any band in @bands { band.top <= y < band.bottom and rows.covers(@row(band), x) }
 }
 
+// Whether the region has a cell within these margins of (x, y).
+pub spec fn Region.is_near(self, x: Int, y: Int, horizontal: Int, vertical: Int) -> Bool {
+  any cell_x: Int, cell_y: Int {
+    @covers(cell_x, cell_y)
+      and -horizontal <= x - cell_x <= horizontal
+      and -vertical <= y - cell_y <= vertical
+  }
+}
+
+spec fn Region.band_reaches(self, at: Int, x: Int, y: Int, horizontal: Int, vertical: Int) -> Bool {
+  require 0 <= at < @bands.size
+
+  band = @bands[at]
+  band.top - vertical <= y < band.bottom + vertical
+    and any span in @row(band) { span.left - horizontal <= x < span.right + horizontal }
+}
+
+proof fn near_cells_are_reached(region: Region, x: Int, y: Int, horizontal: Int, vertical: Int) {
+  require horizontal >= 0 and vertical >= 0
+  claim region.is_near(x, y, horizontal, vertical)
+    == any at in 0..region.bands.size { region.band_reaches(at, x, y, horizontal, vertical) }
+
+  // The witness is the cell of the span that's nearest to (x, y).
+  prove every band in region.bands {
+    every span in region.row(band) {
+      region.covers(max(span.left, min(x, span.right - 1)), max(band.top, min(y, band.bottom - 1)))
+    }
+  }
+}
+
 pub spec fn Region.lies_within(self, rect: Rect) -> Bool {
   every x: Int, y: Int {
     if @covers(x, y) { rect.has(x, y) }
@@ -344,10 +374,31 @@ pub fn Region.moved(self, dx: Int, dy: Int) -> Region fails Refusal {
 // Adds every cell that's at most `horizontal` columns and `vertical` lines from one of the
 // region's, so corners stay square. It's refused if any of those is off the grid.
 pub fn Region.grown(self, horizontal: Int, vertical: Int) -> Region fails Refusal {
+  claim (fails :negative_margin) == (horizontal < 0 or vertical < 0)
+  claim if horizontal >= 0 and vertical >= 0 {
+    succeeds == every x: Int, y: Int {
+      if @covers(x, y) {
+        is_on_grid(x - horizontal, y - vertical) and is_on_grid(x + horizontal, y + vertical)
+      }
+    }
+  }
+
+  claim never (fails :inverted)
+  claim if succeeds {
+    every x: Int, y: Int { result.covers(x, y) == @is_near(x, y, horizontal, vertical) }
+  }
+
   if horizontal < 0 or vertical < 0 { fail :negative_margin }
   bounds = @bounds() else return Region.empty()
   if not (bounds.can_move(-horizontal, -vertical) and bounds.can_move(horizontal, vertical)) {
     fail :overflow
+  }
+
+  prove every x: Int, y: Int {
+    @is_near(x, y, horizontal, vertical)
+      == any at in 0..@bands.size { @band_reaches(at, x, y, horizontal, vertical) }
+  } by {
+    near_cells_are_reached(self, x, y, horizontal, vertical)
   }
 
   @grown_bands(0, @bands.size, horizontal, vertical)
@@ -356,6 +407,10 @@ pub fn Region.grown(self, horizontal: Int, vertical: Int) -> Region fails Refusa
 // Grows @bands[from..to]. Grown bands overlap each other, so they're united by halves.
 fn Region.grown_bands(self, from: Size, to: Size, horizontal: Int, vertical: Int) -> Region {
   require from < to <= @bands.size and horizontal >= 0 and vertical >= 0
+  claim every x: Int, y: Int {
+    result.covers(x, y) == any at in from..to { @band_reaches(at, x, y, horizontal, vertical) }
+  }
+
   decreases to - from
 
   if to - from > 1 {
