@@ -5,6 +5,8 @@
 
 pub module
 
+part proofs/regions
+
 import ./rectangle
 import ./rows { Operation, Span }
 
@@ -73,19 +75,6 @@ spec fn Region.band_reaches(self, at: Int, x: Int, y: Int, horizontal: Int, vert
     and any span in @row(band) { span.left - horizontal <= x < span.right + horizontal }
 }
 
-proof fn near_cells_are_reached(region: Region, x: Int, y: Int, horizontal: Int, vertical: Int) {
-  require horizontal >= 0 and vertical >= 0
-  claim region.is_near(x, y, horizontal, vertical)
-    == any at in 0..region.bands.size { region.band_reaches(at, x, y, horizontal, vertical) }
-
-  // The witness is the cell of the span that's nearest to (x, y).
-  prove every band in region.bands {
-    every span in region.row(band) {
-      region.covers(max(span.left, min(x, span.right - 1)), max(band.top, min(y, band.bottom - 1)))
-    }
-  }
-}
-
 pub spec fn Region.lies_within(self, rect: Rect) -> Bool {
   every x: Int, y: Int {
     if @covers(x, y) { rect.has(x, y) }
@@ -102,17 +91,6 @@ pub spec fn Region.touches_each_edge(self, rect: Rect) -> Bool {
 // Whether some Rect can have the cell at (x, y).
 pub spec fn is_on_grid(x: Int, y: Int) -> Bool {
   min_coordinate <= x < max_coordinate and min_coordinate <= y < max_coordinate
-}
-
-proof fn band_ends_are_covered(region: Region, at: Int) {
-  require 0 <= at < region.bands.size
-
-  spec band = region.bands[at]
-  claim region.covers(region.spans[band.start].left, band.top)
-  claim region.covers(region.spans[band.end - 1].right - 1, band.bottom - 1)
-
-  prove region.row(band)[0] == region.spans[band.start]
-  prove region.row(band)[band.end - band.start - 1] == region.spans[band.end - 1]
 }
 
 // No rectangle is empty, and each is either below an earlier one, or level with it and after a gap.

@@ -1,6 +1,8 @@
 // One row of a region, as a list of spans from left to right. Spans that would touch are joined, so
 // there's a gap between each and the next.
 
+part proofs/rows
+
 import ./rectangle { Placement, max_coordinate }
 
 // The columns with left <= x < right.
@@ -174,14 +176,4 @@ pub spec fn is_moved(row: [Span], moved: [Span], dx: Int) -> Bool {
   moved.size == row.size and every i in 0..row.size {
     moved[i].left == row[i].left + dx and moved[i].right == row[i].right + dx
   }
-}
-
-pub proof fn moving_keeps_shape(row: [Span], moved: [Span], dx: Int) {
-  require is_canonical(row) and is_moved(row, moved, dx)
-  claim is_canonical(moved)
-  claim every x: Int { covers(moved, x) == covers(row, x - dx) }
-}
-
-pub proof fn moving_keeps_rows_apart(a: [Span], b: [Span], moved: [Span], dx: Int) {
-  claim if is_moved(a, moved, dx) and is_moved(b, moved, dx) { a == b }
 }

@@ -1,0 +1,42 @@
+// Lemmas about rows. None of this is compiled.
+
+part of rows
+
+pub proof fn moving_keeps_shape(row: [Span], moved: [Span], dx: Int) {
+  require is_canonical(row) and is_moved(row, moved, dx)
+  claim is_canonical(moved)
+  claim every x: Int { covers(moved, x) == covers(row, x - dx) }
+}
+
+pub proof fn moving_keeps_rows_apart(a: [Span], b: [Span], moved: [Span], dx: Int) {
+  claim if is_moved(a, moved, dx) and is_moved(b, moved, dx) { a == b }
+}
+
+// Canonical rows that have the same columns have the same spans.
+pub proof fn same_columns_same_spans(a: [Span], b: [Span]) {
+  require is_canonical(a) and is_canonical(b)
+  require every x: Int { covers(a, x) == covers(b, x) }
+  claim a == b
+
+  prove every i in 0..a.size { b.has(a[i]) } by { span_is_shared(a, b, i) }
+  prove every i in 0..b.size { a.has(b[i]) } by { span_is_shared(b, a, i) }
+
+  same_members_sorted(a, b, (first, second) => first.left < second.left)
+}
+
+// A span has a gap on each side, so the columns decide where it begins and ends.
+proof fn span_is_shared(a: [Span], b: [Span], at: Int) {
+  require is_canonical(a) and is_canonical(b) and 0 <= at < a.size
+  require every x: Int { covers(a, x) == covers(b, x) }
+  claim b.has(a[at])
+
+  span = a[at]
+  prove covers(a, span.left) and covers(b, span.left)
+  prove not covers(b, span.left - 1) and not covers(b, span.right)
+  prove every j in 0..b.size {
+    if b[j].left <= span.left < b[j].right { b[j] == span }
+  } by {
+    prove not covers(b, b[j].right)
+    prove not covers(a, b[j].right)
+  }
+}
