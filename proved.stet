@@ -1,0 +1,59 @@
+// Laws about several calls. This file is only here for its proofs, and users can't import it.
+
+import ./regions { Region, same_cells_same_region }
+
+pub proof fn same_cells_have_identical_rects(a: Region, b: Region) {
+  require every x: Int, y: Int { a.covers(x, y) == b.covers(x, y) }
+  claim a == b and a.rects() == b.rects()
+
+  same_cells_same_region(a, b)
+}
+
+// If a move is allowed, so is the move back, and it restores the region.
+pub fn move_and_return(region: Region, dx: Int, dy: Int) -> Region {
+  claim succeeds and result == region
+
+  moved = region.moved(dx, dy) catch _ { return region }
+  back = moved.moved(-dx, -dy)
+  proof same_cells_same_region(back, region)
+  back
+}
+
+// Growing never loses a cell, and never reaches further past the bounds than the margins.
+pub fn grow_within_bounds(region: Region, horizontal: Int, vertical: Int) -> Region {
+  claim if succeeds {
+    every x: Int, y: Int {
+      if region.covers(x, y) { result.covers(x, y) }
+    }
+  }
+
+  claim if succeeds and region.bounds() is some(bounds) {
+    every x: Int, y: Int {
+      if result.covers(x, y) {
+        bounds.left - horizontal <= x < bounds.right + horizontal
+          and bounds.top - vertical <= y < bounds.bottom + vertical
+      }
+    }
+  }
+
+  region.grown(horizontal, vertical)
+}
+
+// The laws of set algebra hold of the rectangles, and not just of the cells. Any other law follows
+// in the same way as these.
+pub fn obeys_set_algebra(a: Region, b: Region, c: Region) -> Bool {
+  claim result
+
+  are_equal(a.union(b), b.union(a))
+    and are_equal(a.union(b).union(c), a.union(b.union(c)))
+    and are_equal(a.intersection(b.union(c)), a.intersection(b).union(a.intersection(c)))
+    and are_equal(a.difference(b.union(c)), a.difference(b).intersection(a.difference(c)))
+}
+
+fn are_equal(a: Region, b: Region) -> Bool {
+  proved require every x: Int, y: Int { a.covers(x, y) == b.covers(x, y) }
+  claim result
+
+  proof same_cells_same_region(a, b)
+  a == b
+}
