@@ -7,6 +7,9 @@ pub module
 
 part proofs/regions
 
+must not panic
+must terminate
+
 import ./rectangle
 import ./rows { Operation, Span }
 
@@ -22,6 +25,8 @@ pub type Refusal = rectangle.Refusal
 data Band { top: i32, bottom: i32, start: Size, end: Size } where top < bottom and start < end
 
 fn Band.moved(self, dy: Int) -> Band {
+  proved require min_coordinate <= @top + dy and @bottom + dy <= max_coordinate
+
   Band { ..self, top: i32(@top + dy), bottom: i32(@bottom + dy) }
 }
 
@@ -280,9 +285,11 @@ pub fn Region.bounds(self) -> Rect? {
 // The number of cells. The whole grid has too many for an Int.
 pub fn Region.area(self) -> u64 {
   var area: u64 = 0
-  for band in @bands {
-    width = @row(band).sum(span => Int(span.right) - span.left)
-    area += u64(width) * u64(Int(band.bottom) - band.top)
+  for at, band in @bands {
+    invariant area
+      <= if at == 0 { 0 } else { (@bands[at - 1].bottom - min_coordinate) * u32.max_value() }
+
+    area += u64(rows.column_count(@row(band))) * u64(Int(band.bottom) - band.top)
   }
 
   area
@@ -326,6 +333,7 @@ pub fn Region.moved(self, dx: Int, dy: Int) -> Region fails Refusal {
 
   bounds = @bounds() else return Region.empty()
   if not bounds.can_move(dx, dy) { fail :overflow }
+  proof storage_lies_within(self, bounds, @bands.size)
   bands = @bands.map(band => band.moved(dy))
   spans = @spans.map(span => span.moved(dx))
   prove every band in @bands { rows.is_moved(@row(band), spans[band.start..band.end], dx) }
@@ -379,12 +387,21 @@ pub fn Region.grown(self, horizontal: Int, vertical: Int) -> Region fails Refusa
     near_cells_are_reached(self, x, y, horizontal, vertical)
   }
 
+  proof storage_lies_within(self, bounds, @bands.size)
   @grown_bands(0, @bands.size, horizontal, vertical)
 }
 
 // Grows @bands[from..to]. Grown bands overlap each other, so they're united by halves.
 fn Region.grown_bands(self, from: Size, to: Size, horizontal: Int, vertical: Int) -> Region {
-  require from < to <= @bands.size and horizontal >= 0 and vertical >= 0
+  proved require from < to <= @bands.size and horizontal >= 0 and vertical >= 0
+  proved require every band in @bands {
+    min_coordinate <= band.top - vertical and band.bottom + vertical <= max_coordinate
+  }
+
+  proved require every span in @spans {
+    min_coordinate <= span.left - horizontal and span.right + horizontal <= max_coordinate
+  }
+
   claim every x: Int, y: Int {
     result.covers(x, y) == any at in from..to { @band_reaches(at, x, y, horizontal, vertical) }
   }
@@ -446,7 +463,11 @@ fn combine(operation: Operation, a: Region, b: Region) -> Region {
   out
 }
 
-fn Region.row(self, band: Band) -> [Span] { @spans[band.start..band.end] }
+fn Region.row(self, band: Band) -> [Span] {
+  require band.end <= @spans.size
+
+  @spans[band.start..band.end]
+}
 
 fn Region.start(self) -> i32 { @bands.first()?.top else max_coordinate }
 

@@ -3,12 +3,16 @@
 
 part proofs/rows
 
-import ./rectangle { Placement, max_coordinate }
+import ./rectangle { Placement, max_coordinate, min_coordinate }
 
 // The columns with left <= x < right.
 pub data Span { left: i32, right: i32 } where left < right
 
-pub fn Span.moved(self, dx: Int) -> Span { Span { left: i32(@left + dx), right: i32(@right + dx) } }
+pub fn Span.moved(self, dx: Int) -> Span {
+  proved require min_coordinate <= @left + dx and @right + dx <= max_coordinate
+
+  Span { left: i32(@left + dx), right: i32(@right + dx) }
+}
 
 pub spec fn is_canonical(row: [Span]) -> Bool {
   every j in 0..row.size {
@@ -84,6 +88,20 @@ pub fn locate(row: [Span], wanted: Span) -> Placement {
   if span.left <= wanted.left and wanted.right <= span.right { :inside } else { :across }
 }
 
+// The number of columns that a row has.
+pub fn column_count(row: [Span]) -> u32 {
+  proved require is_canonical(row)
+
+  var count: u32 = 0
+  for at, span in row {
+    invariant count <= if at == 0 { 0 } else { row[at - 1].right - min_coordinate }
+
+    count += u32(Int(span.right) - span.left)
+  }
+
+  count
+}
+
 // Adds a span to the end of a row, joining it to the last one if they touch.
 fn add_span(edit row: List<Span>, span: Span) {
   proved require is_canonical(row)
@@ -150,6 +168,10 @@ pub fn combine(operation: Operation, a: [Span], b: [Span], edit out: List<Span>)
 // The columns that are within `margin` of one of the row's.
 pub fn grown(row: [Span], margin: Int) -> List<Span> {
   proved require is_canonical(row) and margin >= 0
+  proved require every span in row {
+    min_coordinate <= span.left - margin and span.right + margin <= max_coordinate
+  }
+
   claim is_canonical(result) and result.is_empty() == row.is_empty()
   claim every x: Int {
     covers(result, x) == any span in row { span.left - margin <= x < span.right + margin }

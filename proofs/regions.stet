@@ -2,6 +2,24 @@
 
 part of regions
 
+// A rectangle that has all the cells also has the first `count` bands, and their spans.
+proof fn storage_lies_within(region: Region, rect: Rect, count: Int) {
+  require region.lies_within(rect) and 0 <= count <= region.bands.size
+
+  spec end = if count == 0 { 0 } else { region.bands[count - 1].end }
+  claim every band in region.bands[..count] { rect.top <= band.top and band.bottom <= rect.bottom }
+  claim every span in region.spans[..end] { rect.left <= span.left and span.right <= rect.right }
+
+  decreases count
+
+  if count > 0 {
+    storage_lies_within(region, rect, count - 1)
+    band_ends_are_covered(region, count - 1)
+    band = region.bands[count - 1]
+    prove every span in region.row(band) { rect.left <= span.left and span.right <= rect.right }
+  }
+}
+
 proof fn near_cells_are_reached(region: Region, x: Int, y: Int, horizontal: Int, vertical: Int) {
   require horizontal >= 0 and vertical >= 0
   claim region.is_near(x, y, horizontal, vertical)
