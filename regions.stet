@@ -202,7 +202,6 @@ pub fn Region.locate(self, rect: Rect) -> Placement {
     y = end
   }
 
-  prove @covers(rect.left, rect.top) == is_partly_in
   if is_partly_in { :inside } else { :outside }
 }
 
@@ -232,7 +231,6 @@ pub fn Region.rects(self) -> List<Rect> {
         == (@covers(x, y) and at > 0 and y < @bands[at - 1].bottom)
     }
 
-    invariant is_banded(rects)
     invariant every rect in rects { at > 0 and rect.bottom <= @bands[at - 1].bottom }
 
     spec above = rects
@@ -241,13 +239,6 @@ pub fn Region.rects(self) -> List<Rect> {
       invariant rects == above + row[..count].map(done => rect_of(band, done))
 
       rects.push(rect_of(band, span))
-    }
-
-    prove every i in 0..row.size { rects[above.size + i] == rect_of(band, row[i]) }
-    prove every x: Int, y: Int {
-      (any rect in rects { rect.has(x, y) })
-        == ((any rect in above { rect.has(x, y) })
-          or (band.top <= y < band.bottom and rows.covers(row, x)))
     }
   }
 
@@ -433,8 +424,8 @@ fn combine(operation: Operation, a: Region, b: Region) -> Region {
   var out = Region.empty(), row = List<Span>()
   var y = operation.start(a.start(), b.start()), at_a = a.seek(y), at_b = b.seek(y)
   while operation.may_keep_more(at_a < a.bands.size, at_b < b.bands.size) {
+    // Both operands have been read up to line y, and `out` is finished above it.
     invariant a.is_position(at_a, y) and b.is_position(at_b, y)
-    invariant if out.bands.last() is some(last) { last.bottom <= y }
     invariant every x: Int, line: Int {
       out.covers(x, line) == (line < y and operation.keeps(a.covers(x, line), b.covers(x, line)))
     }

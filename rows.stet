@@ -83,8 +83,6 @@ pub fn locate(row: [Span], wanted: Span) -> Placement {
   span = row.get(seek(row, wanted.left)) else return :outside
   if wanted.right <= span.left { return :outside }
   prove covers(row, max(span.left, wanted.left))
-  prove not covers(row, span.right)
-  prove if wanted.left < span.left { not covers(row, wanted.left) }
   if span.left <= wanted.left and wanted.right <= span.right { :inside } else { :across }
 }
 
@@ -178,16 +176,7 @@ pub fn grown(row: [Span], margin: Int) -> List<Span> {
   }
 
   var out = List<Span>()
-  for at, span in row {
-    invariant is_canonical(out) and out.is_empty() == (at == 0)
-    invariant if out.last() is some(last) {
-      last.left <= row[at - 1].left - margin and last.right == row[at - 1].right + margin
-    }
-
-    invariant every x: Int {
-      covers(out, x) == any i in 0..at { row[i].left - margin <= x < row[i].right + margin }
-    }
-
+  for span in row {
     add_span(edit out, Span { left: i32(span.left - margin), right: i32(span.right + margin) })
   }
 

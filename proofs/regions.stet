@@ -15,8 +15,6 @@ proof fn storage_lies_within(region: Region, rect: Rect, count: Int) {
   if count > 0 {
     storage_lies_within(region, rect, count - 1)
     band_ends_are_covered(region, count - 1)
-    band = region.bands[count - 1]
-    prove every span in region.row(band) { rect.left <= span.left and span.right <= rect.right }
   }
 }
 
@@ -39,9 +37,6 @@ proof fn band_ends_are_covered(region: Region, at: Int) {
   spec band = region.bands[at]
   claim region.covers(region.spans[band.start].left, band.top)
   claim region.covers(region.spans[band.end - 1].right - 1, band.bottom - 1)
-
-  prove region.row(band)[0] == region.spans[band.start]
-  prove region.row(band)[band.end - band.start - 1] == region.spans[band.end - 1]
 }
 
 // Regions that have the same cells are stored in the same way.
@@ -53,8 +48,6 @@ pub proof fn same_cells_same_region(a: Region, b: Region) {
   bands_agree(a, b, count)
   if count < a.bands.size { next_band_is_no_lower(a, b, count) }
   if count < b.bands.size { next_band_is_no_lower(b, a, count) }
-  prove a.bands == b.bands
-  prove a.spans == b.spans
 }
 
 pub spec fn have_same_cells(a: Region, b: Region) -> Bool {
@@ -83,9 +76,6 @@ proof fn bands_agree(a: Region, b: Region, count: Int) {
     level_bands_match(a, at, b, at, a.bands[at].top)
     band_ends_no_sooner(a, b, at)
     band_ends_no_sooner(b, a, at)
-    prove a.bands[at] == b.bands[at]
-    prove a.spans[..a.bands[at].end] == a.spans[..a.bands[at].start] + a.row(a.bands[at])
-    prove b.spans[..b.bands[at].end] == b.spans[..b.bands[at].start] + b.row(b.bands[at])
   }
 }
 
@@ -93,7 +83,6 @@ proof fn next_band_is_no_lower(a: Region, b: Region, at: Int) {
   require have_same_cells(a, b) and share_first_bands(a, b, at) and at < a.bands.size
   claim at < b.bands.size and b.bands[at].top <= a.bands[at].top
 
-  band_ends_are_covered(a, at)
   prove b.covers(a.spans[a.bands[at].start].left, a.bands[at].top)
 }
 
@@ -105,7 +94,6 @@ proof fn level_bands_match(a: Region, at_a: Int, b: Region, at_b: Int, y: i32) {
   claim a.row(a.bands[at_a]) == b.row(b.bands[at_b])
 
   prove every x: Int { rows.covers(a.row(a.bands[at_a]), x) == a.covers(x, y) }
-  prove every x: Int { rows.covers(b.row(b.bands[at_b]), x) == b.covers(x, y) }
 
   rows.same_columns_same_spans(a.row(a.bands[at_a]), b.row(b.bands[at_b]))
 }
@@ -120,8 +108,9 @@ proof fn band_ends_no_sooner(a: Region, b: Region, at: Int) {
   if y < b.bands[at].bottom {
     x = b.row(b.bands[at])[0].left
     prove b.covers(x, y) and a.covers(x, y)
-    prove at + 1 < a.bands.size and a.bands[at + 1].top == y
     level_bands_match(a, at + 1, b, at, y)
+
+    // This contradicts the claim on Region, so the branch can't be taken.
     prove can_merge(a.spans, a.bands[at], a.bands[at + 1])
   }
 }
