@@ -52,69 +52,6 @@ pub type Region { bands: List<Band>, spans: List<Span> }
 
 pub Region is Equal
 
-spec fn can_merge(spans: [Span], upper: Band, lower: Band) -> Bool {
-  require upper.end <= spans.size and lower.end <= spans.size
-
-  upper.bottom == lower.top and spans[upper.start..upper.end] == spans[lower.start..lower.end]
-}
-
-// What a region means. Every claim about its cells comes down to this.
-pub spec fn Region.covers(self, x: Int, y: Int) -> Bool {
-  any band in @bands { band.top <= y < band.bottom and rows.covers(@row(band), x) }
-}
-
-// Whether the region has a cell within these margins of (x, y).
-pub spec fn Region.is_near(self, x: Int, y: Int, horizontal: Int, vertical: Int) -> Bool {
-  any cell_x: Int, cell_y: Int {
-    @covers(cell_x, cell_y)
-      and -horizontal <= x - cell_x <= horizontal
-      and -vertical <= y - cell_y <= vertical
-  }
-}
-
-spec fn Region.band_reaches(self, at: Int, x: Int, y: Int, horizontal: Int, vertical: Int) -> Bool {
-  require 0 <= at < @bands.size
-
-  band = @bands[at]
-  band.top - vertical <= y < band.bottom + vertical
-    and any span in @row(band) { span.left - horizontal <= x < span.right + horizontal }
-}
-
-pub spec fn Region.lies_within(self, rect: Rect) -> Bool {
-  every x: Int, y: Int {
-    if @covers(x, y) { rect.has(x, y) }
-  }
-}
-
-pub spec fn Region.touches_each_edge(self, rect: Rect) -> Bool {
-  (any y: Int { @covers(rect.left, y) })
-    and (any y: Int { @covers(rect.right - 1, y) })
-    and (any x: Int { @covers(x, rect.top) })
-    and (any x: Int { @covers(x, rect.bottom - 1) })
-}
-
-// Whether some Rect can have the cell at (x, y).
-pub spec fn is_on_grid(x: Int, y: Int) -> Bool {
-  min_coordinate <= x < max_coordinate and min_coordinate <= y < max_coordinate
-}
-
-// No rectangle is empty, and each is either below an earlier one, or level with it and after a gap.
-spec fn is_banded(rects: [Rect]) -> Bool {
-  every j, later in rects {
-    not later.is_empty() and every earlier in rects[..j] {
-      earlier.bottom <= later.top
-        or (earlier.top == later.top
-          and earlier.bottom == later.bottom
-          and earlier.right < later.left)
-    }
-  }
-}
-
-// Whether the bands before `at` are just those that end by line y.
-spec fn Region.is_position(self, at: Int, y: Int) -> Bool {
-  0 <= at <= @bands.size and every i in 0..@bands.size { (i < at) == (@bands[i].bottom <= y) }
-}
-
 pub fn Region.empty() -> Region {
   claim every x: Int, y: Int { not result.covers(x, y) }
 
@@ -505,4 +442,69 @@ fn Region.add_band(edit self, top: i32, bottom: i32, row: [Span]) {
     @bands.push(Band { top, bottom, start: @spans.size, end: @spans.size + row.size })
     @spans.extend(row)
   }
+}
+
+// The claims above are written in terms of these definitions, which are never compiled.
+
+// What a region means. Every claim about its cells comes down to this.
+pub spec fn Region.covers(self, x: Int, y: Int) -> Bool {
+  any band in @bands { band.top <= y < band.bottom and rows.covers(@row(band), x) }
+}
+
+// Whether the region has a cell within these margins of (x, y).
+pub spec fn Region.is_near(self, x: Int, y: Int, horizontal: Int, vertical: Int) -> Bool {
+  any cell_x: Int, cell_y: Int {
+    @covers(cell_x, cell_y)
+      and -horizontal <= x - cell_x <= horizontal
+      and -vertical <= y - cell_y <= vertical
+  }
+}
+
+spec fn Region.band_reaches(self, at: Int, x: Int, y: Int, horizontal: Int, vertical: Int) -> Bool {
+  require 0 <= at < @bands.size
+
+  band = @bands[at]
+  band.top - vertical <= y < band.bottom + vertical
+    and any span in @row(band) { span.left - horizontal <= x < span.right + horizontal }
+}
+
+pub spec fn Region.lies_within(self, rect: Rect) -> Bool {
+  every x: Int, y: Int {
+    if @covers(x, y) { rect.has(x, y) }
+  }
+}
+
+pub spec fn Region.touches_each_edge(self, rect: Rect) -> Bool {
+  (any y: Int { @covers(rect.left, y) })
+    and (any y: Int { @covers(rect.right - 1, y) })
+    and (any x: Int { @covers(x, rect.top) })
+    and (any x: Int { @covers(x, rect.bottom - 1) })
+}
+
+// Whether some Rect can have the cell at (x, y).
+pub spec fn is_on_grid(x: Int, y: Int) -> Bool {
+  min_coordinate <= x < max_coordinate and min_coordinate <= y < max_coordinate
+}
+
+// No rectangle is empty, and each is either below an earlier one, or level with it and after a gap.
+spec fn is_banded(rects: [Rect]) -> Bool {
+  every j, later in rects {
+    not later.is_empty() and every earlier in rects[..j] {
+      earlier.bottom <= later.top
+        or (earlier.top == later.top
+          and earlier.bottom == later.bottom
+          and earlier.right < later.left)
+    }
+  }
+}
+
+// Whether the bands before `at` are just those that end by line y.
+spec fn Region.is_position(self, at: Int, y: Int) -> Bool {
+  0 <= at <= @bands.size and every i in 0..@bands.size { (i < at) == (@bands[i].bottom <= y) }
+}
+
+spec fn can_merge(spans: [Span], upper: Band, lower: Band) -> Bool {
+  require upper.end <= spans.size and lower.end <= spans.size
+
+  upper.bottom == lower.top and spans[upper.start..upper.end] == spans[lower.start..lower.end]
 }
