@@ -59,12 +59,20 @@ pub fn Rect.width(self) -> Int { @right - @left }
 
 pub fn Rect.height(self) -> Int { @bottom - @top }
 
-pub fn Rect.is_empty(self) -> Bool { @left == @right or @top == @bottom }
+pub fn Rect.is_empty(self) -> Bool {
+  claim if result {
+    every x: Int, y: Int { not @has(x, y) }
+  } else {
+    @has(@left, @top)
+  }
+
+  @left == @right or @top == @bottom
+}
 
 pub fn Rect.has(self, x: Int, y: Int) -> Bool { @left <= x < @right and @top <= y < @bottom }
 
 // Whether every edge would still be a Coordinate. It never adds the offsets, which can be any size.
-pub fn Rect.can_move(self, dx: Int, dy: Int) -> Bool {
+internal fn Rect.can_move(self, dx: Int, dy: Int) -> Bool {
   min_coordinate - @left <= dx <= max_coordinate - @right
     and min_coordinate - @top <= dy <= max_coordinate - @bottom
 }
