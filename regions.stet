@@ -264,24 +264,7 @@ pub fn Region.moved(self, dx: Int, dy: Int) -> Region fails Refusal {
   proof storage_lies_within(self, bounds, @bands.size)
   bands = @bands.map(band => band.moved(dy))
   spans = @spans.map(span => span.moved(dx))
-  prove every band in @bands { rows.is_moved(@row(band), spans[band.start..band.end], dx) }
-  prove every band in @bands {
-    rows.is_canonical(spans[band.start..band.end]) and every x: Int {
-      rows.covers(spans[band.start..band.end], x) == rows.covers(@row(band), x - dx)
-    }
-  } by {
-    rows.moving_keeps_shape(@row(band), spans[band.start..band.end], dx)
-  }
-
-  prove every i in 1..bands.size { not can_merge(spans, bands[i - 1], bands[i]) } by {
-    rows.moving_keeps_rows_apart(
-      @row(@bands[i - 1]),
-      @row(@bands[i]),
-      spans[bands[i].start..bands[i].end],
-      dx,
-    )
-  }
-
+  proof moving_keeps_form(self, bands, spans, dx, dy)
   Region { bands, spans }
 }
 
