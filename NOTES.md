@@ -14,3 +14,9 @@
 4. Moving a region moves every cell by the same amount, and moving it back restores it.
 5. Growing a region adds every cell within my margins, and no other.
 6. A coordinate never wraps around or gets clipped. What doesn't fit is refused, and what fits isn't.
+
+## Other rules
+- The grid's last column and line are at `max_coordinate - 1`, since a high edge has to fit too.
+- An empty region has no edges to overflow, so it can be moved or grown by any amount. A negative
+  margin is still refused.
+- A rectangle that's both inverted and out of range is refused as inverted.

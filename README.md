@@ -1,2 +1,90 @@
 # regions
-A Stet package for sets of grid cells that are made of rectangles. SPEC.md describes it.
+A Stet package for sets of grid cells that are made of rectangles, with holes and separate pieces:
+the part of a screen that needs repainting, say, or a layer of a chip. You can unite, intersect,
+subtract, move and grow regions, and test points and rectangles against them.
+
+Add it to your program with `stet add PATH/TO/THIS/FOLDER local/regions`, and then:
+
+```stet
+import local/regions { Rect, Region }
+
+fn main() {
+  window = Region.of(Rect(0, 0, 100, 80))  // left, top, right, bottom
+  exposed = window.difference(window.moved(30, 20))
+  for rect in exposed.rects() {
+    Console.print("repaint {rect.width()} by {rect.height()} at ({rect.left}, {rect.top})")
+  }
+
+  Console.print("{exposed.has(10, 50)}, {exposed.locate(Rect.sized(25, 40, 10, 10))}")
+}
+```
+```text
+repaint 100 by 20 at (0, 0)
+repaint 30 by 60 at (0, 20)
+true, across
+```
+
+demo/main.stet draws a moved window and a chip's clearance violations. Build and run it with
+`stet build demo/main.stet -o tmp/demo && tmp/demo`.
+
+## Calls
+A rectangle includes its left and top edges, and excludes its right and bottom ones. No call
+changes the regions that it's given.
+
+| Call | What it gives |
+|-|-|
+| `Rect(left, top, right, bottom)`, `Rect.sized(left, top, width, height)` | A rectangle, which is empty if its width or height is 0 |
+| `Region.empty()`, `Region.of(rect)`, `Region.of_all(rects)` | A region. For many rectangles, `of_all` is much faster than uniting them in turn |
+| `a.union(b)`, `a.intersection(b)`, `a.difference(b)` | The cells in either, in both, or only in `a` |
+| `a.moved(dx, dy)` | The same shape somewhere else |
+| `a.grown(horizontal, vertical)` | The region and every cell within those margins of it. Corners stay square |
+| `a.has(x, y)` | Whether it has that cell |
+| `a.locate(rect)` | `:inside`, `:outside` or `:across`. An empty rectangle is outside |
+| `a.rects()`, `a.rect_count()` | Its disjoint rectangles, from top to bottom and then left to right, or their number |
+| `a.bounds()`, `a.area()`, `a.is_empty()` | The smallest rectangle around it (none if it's empty), its number of cells, or whether it has none |
+| `a == b` | Whether they have the same cells |
+
+Edges run from `min_coordinate` (-2^31) to `max_coordinate` (2^31 - 1). `Rect(…)`, `Rect.sized`,
+`moved` and `grown` take any Int, and fail with a `Refusal`:
+- `:overflow` if an edge would be outside that range
+- `:inverted` for a rectangle with a negative width or height
+- `:negative_margin` for growing by less than 0. The package doesn't offer shrinking.
+
+Use those calls for numbers from outside. Writing a `Rect { … }` or its fields yourself panics on a
+bad edge.
+
+## Speed
+Testing a point takes two binary searches, and locating a rectangle takes one for each band that it
+crosses. Combining regions is one sweep down both, which reads a band's row again wherever the other
+region splits it. bench/main.stet measured these on one core, with a layout of 100,000 scattered
+wires, which makes 7.7 million rectangles of about 8 bytes each:
+
+| Work | Time |
+|-|-|
+| Building the layout | 0.3 s |
+| Uniting, intersecting or subtracting two of them | 0.2 s |
+| Moving it, and growing it by 10 | 0.02 s, 0.5 s |
+| Testing a point, locating a wire, and intersecting with a wire | 0.4 µs, 4 µs, 5 µs |
+
+Crossing stripes give quadratically many rectangles. `of_all` and `grown` unite their parts by
+halves, so they pay for such a part even if the rest then covers it. The worst that the benchmark
+tries is 20,000 diagonal dots between two bars, which take 3 s and 1 GB to grow into one rectangle.
+
+## What's proved
+For every input, unless memory runs out:
+- A region has just the cells of the rectangles that it was made from, and union, intersection and
+  difference agree with working cell by cell.
+- Every region is stored as sorted, disjoint bands, with touching spans joined and matching adjacent
+  bands merged, and `rects` lists just those. Regions with the same cells are `==`, and have
+  identical rectangles. So the laws of set algebra hold, and proved.stet spells out four of them.
+- `has`, `locate`, `is_empty` and `bounds` are true of the region's cells.
+- `moved` shifts every cell by the offset. If a move is allowed, so is the move back, and it restores
+  the region.
+- `grown` adds every cell within the margins, and no other.
+- A rectangle, a move or a growth is refused exactly when an edge wouldn't fit, or a size or a margin
+  is negative.
+- No call panics or runs forever.
+
+The value of `area`, which `Refusal` a bad rectangle gets, and the refusals' messages are only
+tested. The tests also compare the operations with a plain set of cells (tests/model.tests), and try
+each edge of the grid. Time and memory are only measured.
