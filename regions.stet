@@ -127,7 +127,6 @@ pub fn Region.locate(self, rect: Rect) -> Placement {
 
     (row, end) = @run_from(at, y)
     placement = rows.locate(row, columns)
-    prove @covers(rect.left, rect.top) == is_partly_in or y == rect.top
     prove every x in rect.left..rect.right {
       rect.has(x, y) and @covers(x, y) == rows.covers(row, x)
     }

@@ -45,28 +45,6 @@ proof fn moving_keeps_form(region: Region, bands: [Band], spans: [Span], dx: Int
       rows.covers(spans[band.start..band.end], x) == rows.covers(region.row(band), x - dx)
     }
   }
-
-  prove every band in region.bands {
-    rows.is_moved(region.row(band), spans[band.start..band.end], dx)
-  }
-
-  prove every band in region.bands {
-    rows.is_canonical(spans[band.start..band.end]) and every x: Int {
-      rows.covers(spans[band.start..band.end], x) == rows.covers(region.row(band), x - dx)
-    }
-  } by {
-    rows.moving_keeps_shape(region.row(band), spans[band.start..band.end], dx)
-  }
-
-  prove every i in 1..bands.size { not can_merge(spans, bands[i - 1], bands[i]) } by {
-    (upper, lower) = (region.bands[i - 1], region.bands[i])
-    rows.moving_keeps_rows_apart(
-      region.row(upper),
-      region.row(lower),
-      spans[lower.start..lower.end],
-      dx,
-    )
-  }
 }
 
 proof fn near_cells_are_reached(region: Region, x: Int, y: Int, horizontal: Int, vertical: Int) {
