@@ -82,9 +82,9 @@ For every input, unless memory runs out:
   the region.
 - `grown` adds every cell within the margins, and no other.
 - A rectangle, a move or a growth is refused exactly when an edge wouldn't fit, or a size or a margin
-  is negative.
+  is negative. The `Refusal` says which, and the negative size or margin wins if both are true.
 - No call panics or runs forever.
 
-The value of `area`, which `Refusal` a bad rectangle gets, and the refusals' messages are only
-tested. The tests also compare the operations with a plain set of cells (tests/model.tests), and try
-each edge of the grid. Time and memory are only measured.
+The value of `area` and the refusals' messages are only tested. The tests also compare the
+operations with a plain set of cells (tests/model.tests), and try each edge of the grid. Time and
+memory are only measured.

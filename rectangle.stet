@@ -35,6 +35,9 @@ pub fn Rect.new(left: Int, top: Int, right: Int, bottom: Int) -> Rect fails Refu
     (result.left, result.top, result.right, result.bottom) == (left, top, right, bottom)
   }
 
+  // Being inverted comes first, and every other refusal is an overflow.
+  claim if right < left or bottom < top { fails :inverted } else { succeeds or (fails :overflow) }
+
   if right < left or bottom < top { fail :inverted }
   if min(left, top) < min_coordinate or max(right, bottom) > max_coordinate { fail :overflow }
   Rect { left, top, right, bottom }
@@ -48,6 +51,8 @@ pub fn Rect.sized(left: Int, top: Int, width: Int, height: Int) -> Rect fails Re
   claim if succeeds {
     (result.left, result.top, result.width(), result.height()) == (left, top, width, height)
   }
+
+  claim if width < 0 or height < 0 { fails :inverted } else { succeeds or (fails :overflow) }
 
   if width < 0 or height < 0 { fail :inverted }
   right = left.checked_add(width) else fail :overflow

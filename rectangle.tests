@@ -28,6 +28,23 @@ test "an edge has to fit in 32 bits" {
   expect Rect.sized(1, 1, 1, Int.max_value()) fails :overflow
 }
 
+test "a rectangle that's both inverted and out of range is refused as inverted" {
+  below = each(min_coordinate - 1, Int.min_value())
+  above = each(max_coordinate + 1, Int.max_value())
+
+  // One pair of edges has both faults.
+  expect Rect(above, 0, max_coordinate, 1) fails :inverted
+  expect Rect(0, min_coordinate, 1, below) fails :inverted
+  expect Rect.sized(below, 0, -1, 1) fails :inverted
+  expect Rect.sized(0, above, 1, -1) fails :inverted
+
+  // Each pair has one of them.
+  expect Rect(1, below, 0, above) fails :inverted
+  expect Rect(below, 1, above, 0) fails :inverted
+  expect Rect.sized(1, 1, -1, above) fails :inverted
+  expect Rect.sized(1, 1, above, -1) fails :inverted
+}
+
 test "a refusal says what was wrong" {
   expect "{Refusal.overflow}" == "an edge would be outside -2147483648 to 2147483647"
   expect "{Refusal.inverted}" == "a rectangle can't have a negative width or height"
