@@ -77,7 +77,7 @@ For every input, unless memory runs out:
 - Every region is stored as sorted, disjoint bands, with touching spans joined and matching adjacent
   bands merged, and `rects` lists just those. Regions with the same cells are `==`, and have
   identical rectangles. So the laws of set algebra hold, and proved.stet spells out four of them.
-- `has`, `locate`, `is_empty` and `bounds` are true of the region's cells.
+- `has`, `locate`, `is_empty` and `bounds` are true of the region's cells, and `area` is their number.
 - `moved` shifts every cell by the offset. If a move is allowed, so is the move back, and it restores
   the region.
 - `grown` adds every cell within the margins, and no other.
@@ -85,6 +85,5 @@ For every input, unless memory runs out:
   is negative. The `Refusal` says which, and the negative size or margin wins if both are true.
 - No call panics or runs forever.
 
-The value of `area` and the refusals' messages are only tested. The tests also compare the
-operations with a plain set of cells (tests/model.tests), and try each edge of the grid. Time and
-memory are only measured.
+The refusals' messages are only tested. The tests also compare the operations with a plain set of
+cells (tests/model.tests), and try each edge of the grid. Time and memory are only measured.

@@ -211,14 +211,19 @@ pub fn Region.bounds(self) -> Rect? {
 
 // The number of cells. The whole grid has too many for an Int.
 pub fn Region.area(self) -> u64 {
+  claim result == @cells_above(max_coordinate)
+
   var area: u64 = 0
   for at, band in @bands {
-    invariant area
-      <= if at == 0 { 0 } else { (@bands[at - 1].bottom - min_coordinate) * u32.max_value() }
+    invariant area == @cells_above(@gap_start(at))
+    invariant area <= (@gap_start(at) - min_coordinate) * u32.max_value()
 
+    proof count_gap(self, @gap_start(at), band.top)
+    proof count_band(self, at)
     area += u64(rows.column_count(@row(band))) * u64(Int(band.bottom) - band.top)
   }
 
+  proof count_gap(self, @gap_start(@bands.size), max_coordinate)
   area
 }
 
@@ -431,6 +436,15 @@ fn Region.add_band(edit self, top: i32, bottom: i32, row: [Span]) {
 // What a region means. Every claim about its cells comes down to this.
 pub spec fn Region.covers(self, x: Int, y: Int) -> Bool {
   any band in @bands { band.top <= y < band.bottom and rows.covers(@row(band), x) }
+}
+
+// The number of cells above a line, counted one at a time across the whole grid.
+pub spec fn Region.cells_above(self, line: Int) -> Int {
+  range_list(min_coordinate, line).sum(y => @cells_on(y))
+}
+
+pub spec fn Region.cells_on(self, y: Int) -> Int {
+  range_list(min_coordinate, max_coordinate).count(x => @covers(x, y))
 }
 
 // Whether the region has a cell within these margins of (x, y).

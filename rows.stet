@@ -25,6 +25,11 @@ pub spec fn covers(row: [Span], x: Int) -> Bool {
   any span in row { span.left <= x < span.right }
 }
 
+// The number of columns left of x that a row has, counted one at a time.
+pub spec fn columns_before(row: [Span], x: Int) -> Int {
+  range_list(min_coordinate, x).count(column => covers(row, column))
+}
+
 // Whether the spans before `at` are just those that end by column x.
 spec fn is_position(row: [Span], at: Int, x: Int) -> Bool {
   0 <= at <= row.size and every i in 0..row.size { (i < at) == (row[i].right <= x) }
@@ -89,14 +94,19 @@ pub fn locate(row: [Span], wanted: Span) -> Placement {
 // The number of columns that a row has.
 pub fn column_count(row: [Span]) -> u32 {
   proved require is_canonical(row)
+  claim result == columns_before(row, max_coordinate)
 
   var count: u32 = 0
   for at, span in row {
-    invariant count <= if at == 0 { 0 } else { row[at - 1].right - min_coordinate }
+    invariant count == columns_before(row, gap_start(row, at))
+    invariant count <= gap_start(row, at) - min_coordinate
 
+    proof count_run(row, gap_start(row, at), span.left, false)
+    proof count_run(row, span.left, span.right, true)
     count += u32(Int(span.right) - span.left)
   }
 
+  proof count_run(row, gap_start(row, row.size), max_coordinate, false)
   count
 }
 

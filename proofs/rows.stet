@@ -29,3 +29,22 @@ proof fn span_is_shared(a: [Span], b: [Span], at: Int) {
     prove not covers(b, b[j].right)
   }
 }
+
+// Where the gap before row[at] begins.
+spec fn gap_start(row: [Span], at: Int) -> Int {
+  require 0 <= at <= row.size
+
+  if at == 0 { min_coordinate } else { row[at - 1].right }
+}
+
+// A run of covered columns adds its width to the count, and a gap adds nothing.
+proof fn count_run(row: [Span], left: Int, right: Int, is_covered: Bool) {
+  require min_coordinate <= left <= right
+  require every x in left..right { covers(row, x) == is_covered }
+  claim columns_before(row, right)
+    == columns_before(row, left) + if is_covered { right - left } else { 0 }
+
+  decreases right - left
+
+  if left < right { count_run(row, left, right - 1, is_covered) }
+}
