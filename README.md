@@ -77,7 +77,8 @@ For every input, unless memory runs out:
 - Every region is stored as sorted, disjoint bands, with touching spans joined and matching adjacent
   bands merged, and `rects` lists just those. Regions with the same cells are `==`, and have
   identical rectangles. So the laws of set algebra hold, and proved.stet spells out four of them.
-- `has`, `locate`, `is_empty` and `bounds` are true of the region's cells, and `area` is their number.
+- `has`, `locate`, `is_empty` and `bounds` are true of the region's cells, and `area` is their number. So
+  a rectangle's area is its width times its height, and the areas of disjoint regions add up.
 - `moved` shifts every cell by the offset. If a move is allowed, so is the move back, and it restores
   the region.
 - `grown` adds every cell within the margins, and no other.

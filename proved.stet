@@ -1,6 +1,8 @@
 // Laws about several calls. This file is only here for its proofs, and users can't import it.
 
-import ./regions { Region, same_cells_same_region }
+import ./regions {
+  Rect, Region, is_on_grid, max_coordinate, count_pieces, count_rectangle, same_cells_same_region,
+}
 
 pub proof fn same_cells_have_identical_rects(a: Region, b: Region) {
   require every x: Int, y: Int { a.covers(x, y) == b.covers(x, y) }
@@ -56,4 +58,24 @@ fn are_equal(a: Region, b: Region) -> Bool {
 
   proof same_cells_same_region(a, b)
   a == b
+}
+
+// `area` counts the cells on the grid, and there are no others for it to miss.
+pub proof fn no_cell_is_off_the_grid(region: Region, x: Int, y: Int) {
+  claim if region.has(x, y) { is_on_grid(x, y) }
+}
+
+// Every region is made of disjoint rectangles, so these two laws decide its area, with no need to
+// trust how the claim on `area` counts.
+pub proof fn rectangle_has_its_area(rect: Rect) {
+  claim Region.of(rect).area() == rect.width() * rect.height()
+
+  count_rectangle(Region.of(rect), rect)
+}
+
+pub proof fn disjoint_areas_add_up(a: Region, b: Region) {
+  require every x: Int, y: Int { not (a.covers(x, y) and b.covers(x, y)) }
+  claim a.union(b).area() == a.area() + b.area()
+
+  count_pieces(a.union(b), a, b, max_coordinate)
 }

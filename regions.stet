@@ -5,7 +5,7 @@
 
 pub module
 
-part proofs/regions
+part proofs/area, proofs/regions
 
 must not panic
 must terminate

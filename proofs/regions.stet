@@ -68,53 +68,6 @@ proof fn band_ends_are_covered(region: Region, at: Int) {
   claim region.covers(region.spans[band.end - 1].right - 1, band.bottom - 1)
 }
 
-// Where the gap above @bands[at] begins.
-spec fn Region.gap_start(self, at: Int) -> Int {
-  require 0 <= at <= @bands.size
-
-  if at == 0 { min_coordinate } else { @bands[at - 1].bottom }
-}
-
-// Lines that no band reaches add nothing to the count of cells.
-proof fn count_gap(region: Region, top: Int, bottom: Int) {
-  require min_coordinate <= top <= bottom
-  require every band in region.bands { band.bottom <= top or bottom <= band.top }
-  claim region.cells_above(bottom) == region.cells_above(top)
-
-  count_lines(region, top, bottom, 0)
-}
-
-// A band adds its row's columns to the count, once for each of its lines.
-proof fn count_band(region: Region, at: Int) {
-  require 0 <= at < region.bands.size
-
-  spec band = region.bands[at]
-  spec columns = rows.columns_before(region.row(band), max_coordinate)
-  claim region.cells_above(band.bottom)
-    == region.cells_above(band.top) + columns * (band.bottom - band.top)
-
-  prove every y in band.top..band.bottom { region.cells_on(y) == columns } by {
-    prove every x: Int { region.covers(x, y) == rows.covers(region.row(band), x) }
-    count_same(
-      range_list(min_coordinate, max_coordinate),
-      x => region.covers(x, y),
-      x => rows.covers(region.row(band), x),
-    )
-  }
-
-  count_lines(region, band.top, band.bottom, columns)
-}
-
-proof fn count_lines(region: Region, top: Int, bottom: Int, columns: Int) {
-  require min_coordinate <= top <= bottom
-  require every y in top..bottom { region.cells_on(y) == columns }
-  claim region.cells_above(bottom) == region.cells_above(top) + columns * (bottom - top)
-
-  decreases bottom - top
-
-  if top < bottom { count_lines(region, top, bottom - 1, columns) }
-}
-
 // Regions that have the same cells are stored in the same way.
 pub proof fn same_cells_same_region(a: Region, b: Region) {
   require have_same_cells(a, b)
