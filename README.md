@@ -77,10 +77,10 @@ For every input, unless memory runs out:
 - Every region is stored as sorted, disjoint bands, with touching spans joined and matching adjacent
   bands merged, and `rects` lists just those. Regions with the same cells are `==`, and have
   identical rectangles. So the laws of set algebra hold, and proved.stet spells out four of them.
-- `has`, `locate`, `is_empty` and `bounds` are true of the region's cells, and `area` is their number. So
-  a rectangle's area is its width times its height, and the areas of disjoint regions add up.
+- `has`, `locate`, `is_empty` and `bounds` are true of the region's cells, and `area` is their number.
+  A rectangle's area is its width times its height, and the areas of disjoint regions add up.
 - `moved` shifts every cell by the offset. If a move is allowed, so is the move back, and it restores
-  the region.
+  the region. (`Int.min_value()` can't be negated, but only an empty region can move that far.)
 - `grown` adds every cell within the margins, and no other.
 - A rectangle, a move or a growth is refused exactly when an edge wouldn't fit, or a size or a margin
   is negative. The `Refusal` says which, and the negative size or margin wins if both are true.

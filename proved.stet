@@ -15,8 +15,13 @@ pub proof fn same_cells_have_identical_rects(a: Region, b: Region) {
 pub fn move_and_return(region: Region, dx: Int, dy: Int) -> Region {
   claim succeeds and result == region
 
+  // Without this, the claim above would say nothing of an offset that can't be negated.
+  claim never panics
+
   moved = region.moved(dx, dy) catch _ { return region }
-  back = moved.moved(-dx, -dy)
+
+  // No Int undoes the lowest offset, but only an empty region can move that far.
+  back = if min(dx, dy) == Int.min_value() { moved } else { moved.moved(-dx, -dy) }
   proof same_cells_same_region(back, region)
   back
 }
