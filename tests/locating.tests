@@ -1,16 +1,5 @@
-import regions { Placement, Rect, Region, max_coordinate, min_coordinate }
-import ./model { Cells, Stroke, cells_of, draw }
-
-fn placement(cells: Cells, rect: Rect) -> Placement {
-  wanted = cells_of(rect)
-  if not cells.has_any(wanted) {
-    :outside
-  } else if cells.has_all(wanted) {
-    :inside
-  } else {
-    :across
-  }
-}
+import regions { Rect, Region, max_coordinate, min_coordinate }
+import ./model { Stroke, draw, placement }
 
 test "a rectangle is located by its cells" (strokes: List<Stroke>, width: u8, height: u8) {
   (region, cells) = draw(strokes)

@@ -1,18 +1,11 @@
 import regions { Rect, Region, max_coordinate, min_coordinate }
-import ./model { Stroke, draw }
+import ./model { Stroke, bounds, draw }
 
 test "the area counts the cells, and the bounds just fit them" (strokes: List<Stroke>) {
   (region, cells) = draw(strokes)
   expect region.area() == u64(cells.size)
   expect region.rect_count() == region.rects().size
-  if cells.is_empty() {
-    expect region.bounds() is none
-    return
-  }
-
-  xs = cells.map(cell => cell.0).sorted()
-  ys = cells.map(cell => cell.1).sorted()
-  expect region.bounds() == Rect(xs[0], ys[0], xs[xs.size - 1] + 1, ys[ys.size - 1] + 1)
+  expect region.bounds() == bounds(cells)
 }
 
 test "the whole grid can be measured" {

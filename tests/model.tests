@@ -1,7 +1,7 @@
 // A plain version of a region, as a set of cells. It's written from SPEC.md, and uses nothing of
 // the package's but the fields of a Rect.
 
-import regions { Rect, Region }
+import regions { Placement, Rect, Region }
 
 pub type Cells = Set<(Int, Int)>
 
@@ -12,6 +12,16 @@ pub data Patch { x: Position, y: Position, width: Length, height: Length }
 
 pub fn Patch.rect(self) -> Rect {
   Rect { left: @x, top: @y, right: @x + @width, bottom: @y + @height }
+}
+
+// The part of the patch whose edges are at most `limit` from the origin.
+pub fn Patch.clipped(self, limit: Int) -> Rect {
+  Rect {
+    left: @x.clamp(-limit, limit),
+    top: @y.clamp(-limit, limit),
+    right: (@x + @width).clamp(-limit, limit),
+    bottom: (@y + @height).clamp(-limit, limit),
+  }
 }
 
 // Painting patches and erasing others makes shapes with holes and separate pieces.
@@ -28,21 +38,32 @@ pub fn cells_of(rect: Rect) -> Cells {
 
 // Draws the same shape with the package and with the model.
 pub fn draw(strokes: [Stroke]) -> (Region, Cells) {
-  var region = Region.empty(), cells = Cells()
+  (draw_region(strokes, patch => patch.rect()), draw_cells(strokes, patch => patch.rect()))
+}
+
+// `place` says where on the grid each patch goes.
+pub fn draw_region(strokes: [Stroke], place: fn(Patch) -> Rect) -> Region {
+  var region = Region.empty()
   for stroke in strokes {
-    match stroke {
-      :paint(patch) => {
-        region = region.union(Region.of(patch.rect()))
-        cells = cells.union(cells_of(patch.rect()))
-      }
-      :erase(patch) => {
-        region = region.difference(Region.of(patch.rect()))
-        cells = cells.difference(cells_of(patch.rect()))
-      }
+    region = match stroke {
+      :paint(patch) => region.union(Region.of(place(patch)))
+      :erase(patch) => region.difference(Region.of(place(patch)))
     }
   }
 
-  (region, cells)
+  region
+}
+
+pub fn draw_cells(strokes: [Stroke], place: fn(Patch) -> Rect) -> Cells {
+  var cells = Cells()
+  for stroke in strokes {
+    cells = match stroke {
+      :paint(patch) => cells.union(cells_of(place(patch)))
+      :erase(patch) => cells.difference(cells_of(place(patch)))
+    }
+  }
+
+  cells
 }
 
 // The runs of cells on one line, as pairs of left and right edges.
@@ -78,4 +99,25 @@ pub fn grow(cells: Cells, horizontal: Int, vertical: Int) -> Cells {
   }
 
   grown
+}
+
+pub fn placement(cells: Cells, rect: Rect) -> Placement {
+  wanted = cells_of(rect)
+  if not cells.has_any(wanted) {
+    :outside
+  } else if cells.has_all(wanted) {
+    :inside
+  } else {
+    :across
+  }
+}
+
+pub fn bounds(cells: Cells) -> Rect? {
+  (xs, ys) = (cells.map(cell => cell.0), cells.map(cell => cell.1))
+  Rect {
+    left: try xs.min(),
+    top: try ys.min(),
+    right: (try xs.max()) + 1,
+    bottom: (try ys.max()) + 1,
+  }
 }

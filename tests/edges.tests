@@ -1,0 +1,114 @@
+// Generated shapes that lie against the grid's edges and in its corners, compared with the model.
+
+import regions { Rect, Region }
+import ./model {
+  Cells, Patch, Stroke, bounds, canonical_rects, draw_cells, draw_region, grow, placement,
+}
+
+// The limits that README.md gives. They're written out so that they don't come from the package.
+const lowest = -(1 << 31)
+const highest = (1 << 31) - 1
+
+fn fits(cells: Cells) -> Bool {
+  cells.all(((x, y)) => lowest <= x < highest and lowest <= y < highest)
+}
+
+// Shapes are drawn in a square of this size, at one end of each axis or in its middle.
+const side = 8
+
+table Zone | start: Int {
+  low      | lowest
+  middle   | -side / 2
+  high     | highest - side
+}
+
+data Site { across: Zone, down: Zone }
+
+// A patch is cut to fit the square, so that many of them end just at its edges.
+fn Site.place(self, patch: Patch) -> Rect {
+  rect = patch.clipped(side / 2)
+  (dx, dy) = (@across.start + side / 2, @down.start + side / 2)
+  Rect {
+    left: rect.left + dx,
+    top: rect.top + dy,
+    right: rect.right + dx,
+    bottom: rect.bottom + dy,
+  }
+}
+
+fn Site.draw(self, strokes: [Stroke]) -> (Region, Cells) {
+  (draw_region(strokes, patch => @place(patch)), draw_cells(strokes, patch => @place(patch)))
+}
+
+test "shapes at the edges combine cell by cell" (
+  site: Site,
+  first: List<Stroke>,
+  second: List<Stroke>,
+) {
+  (a, cells_a) = site.draw(first)
+  (b, cells_b) = site.draw(second)
+  expect a.union(b).rects() == canonical_rects(cells_a.union(cells_b))
+  expect a.intersection(b).rects() == canonical_rects(cells_a.intersection(cells_b))
+  expect a.difference(b).rects() == canonical_rects(cells_a.difference(cells_b))
+  expect Region.of_all(a.rects() + b.rects()) == a.union(b)
+}
+
+test "a shape at the edges is measured and searched by its cells" (
+  site: Site,
+  strokes: List<Stroke>,
+  probes: List<Patch>,
+) {
+  (region, cells) = site.draw(strokes)
+  expect region.area() == u64(cells.size)
+  expect region.bounds() == bounds(cells)
+  for rect in probes.map(probe => site.place(probe)) {
+    expect region.locate(rect) == placement(cells, rect)
+  }
+
+  for y in site.down.start - 1..=site.down.start + side {
+    for x in site.across.start - 1..=site.across.start + side {
+      expect region.has(x, y) == cells.has((x, y))
+
+      // These would be the same cell if a coordinate were cut to 32 bits.
+      expect not region.has(x + (1 << 32), y) and not region.has(x, y - (1 << 32))
+    }
+  }
+}
+
+type Nudge = Int where -3 <= it <= 3
+
+test "a move between edges is refused just when a cell would leave the grid" (
+  from: Site,
+  to: Site,
+  strokes: List<Stroke>,
+  nudge_x: Nudge,
+  nudge_y: Nudge,
+) {
+  (region, cells) = from.draw(strokes)
+  dx = to.across.start - from.across.start + nudge_x
+  dy = to.down.start - from.down.start + nudge_y
+  expected = Set.of(cells.map(((x, y)) => (x + dx, y + dy)))
+  if fits(expected) {
+    expect region.moved(dx, dy).rects() == canonical_rects(expected)
+    expect region.moved(dx, dy).moved(-dx, -dy) == region
+  } else {
+    expect region.moved(dx, dy) fails :overflow
+  }
+}
+
+type Margin = Int where 0 <= it <= 3
+
+test "growing at the edges is refused just when a new cell would be off the grid" (
+  site: Site,
+  strokes: List<Stroke>,
+  horizontal: Margin,
+  vertical: Margin,
+) {
+  (region, cells) = site.draw(strokes)
+  expected = grow(cells, horizontal, vertical)
+  if fits(expected) {
+    expect region.grown(horizontal, vertical).rects() == canonical_rects(expected)
+  } else {
+    expect region.grown(horizontal, vertical) fails :overflow
+  }
+}
