@@ -87,5 +87,5 @@ For every input, unless memory runs out:
 - No call panics or runs forever.
 
 The refusals' messages are only tested. The tests also compare the operations with a plain set of
-cells (tests/model.tests), on generated shapes near the origin and against the grid's edges. Time
-and memory are only measured.
+cells (tests/model.tests), on generated shapes near the origin, against the grid's edges and
+stretched over the whole grid. Time and memory are only measured.
