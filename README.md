@@ -84,6 +84,7 @@ For every input, unless memory runs out:
 - `grown` adds every cell within the margins, and no other.
 - A rectangle, a move or a growth is refused exactly when an edge wouldn't fit, or a size or a margin
   is negative. The `Refusal` says which, and the negative size or margin wins if both are true.
+- `has` takes at most 128 steps (roughly, loop iterations), however large the region is.
 - No call panics or runs forever.
 
 The refusals' messages are only tested. The tests also compare the operations with a plain set of
