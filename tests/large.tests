@@ -14,16 +14,34 @@ test "crossing stripes give a rectangle for each crossing" {
   expect dots.grown(1, 1).rects() == [Rect(-1, -1, 2 * n, 2 * n)]
 }
 
-// Work that's quadratic in the number of bands would run out of time here.
+// Work that's quadratic in the number of bands would run out of time here. With 50,000 of them, a
+// plain scan in place of a search still finished.
 test "a tall ladder is built from shuffled rungs, searched and grown" {
-  n = 50_000
+  n = 250_000
   ladder = Region.of_all(List.filled_by(n, i => Rect.sized(0, 2 * (i * 7919 % n), 9, 1)))
   expect ladder.rect_count() == n
   for y in 0..2 * n {
     line = Rect.sized(0, y, 9, 1)
     expect ladder.locate(line) == if y % 2 == 0 { :inside } else { :outside }
     expect Region.of(line).intersection(ladder).is_empty() == (y % 2 == 1)
+    expect Region.of(line).difference(ladder).is_empty() == (y % 2 == 0)
   }
 
   expect ladder.grown(0, n).rects() == [Rect(0, -n, 9, 3 * n - 1)]
+}
+
+// The same goes for work that's quadratic in the length of a row.
+test "a wide comb is built from shuffled teeth, searched, combined and grown" {
+  n = 250_000
+  comb = Region.of_all(List.filled_by(n, i => Rect.sized(2 * (i * 7919 % n), 0, 1, 9)))
+  expect comb.rect_count() == n
+  for x in 0..2 * n {
+    column = Rect.sized(x, 0, 1, 9)
+    expect comb.locate(column) == if x % 2 == 0 { :inside } else { :outside }
+    expect Region.of(column).intersection(comb).is_empty() == (x % 2 == 1)
+    expect Region.of(column).difference(comb).is_empty() == (x % 2 == 0)
+  }
+
+  expect comb.union(comb.moved(1, 0)).rects() == [Rect(0, 0, 2 * n, 9)]
+  expect comb.grown(n, 0).rects() == [Rect(-n, 0, 3 * n - 1, 9)]
 }
