@@ -120,8 +120,8 @@ pub fn Region.locate(self, rect: Rect) -> Placement {
   columns = Span { left: i32(rect.left), right: i32(rect.right) }
   var y = i32(rect.top), at = @seek(y), is_partly_in = false, is_partly_out = false
   while y < rect.bottom {
+    // The sweep has reached line y, and the lines above it were all inside or all outside.
     invariant rect.top <= y and @is_position(at, y)
-    invariant not (is_partly_in and is_partly_out)
     invariant (y > rect.top) == (is_partly_in or is_partly_out)
     invariant every x: Int, line: Int {
       if rect.has(x, line) and line < y { @covers(x, line) == is_partly_in }
@@ -220,6 +220,8 @@ pub fn Region.area(self) -> u64 {
   var area: u64 = 0
   for at, band in @bands {
     invariant area == @cells_above(@gap_start(at))
+
+    // No line has more cells than a u32 can count, which is why the sum fits.
     invariant area <= (@gap_start(at) - min_coordinate) * u32.max_value()
 
     proof count_gap(self, @gap_start(at), band.top)

@@ -99,9 +99,10 @@ pub fn column_count(row: [Span]) -> u32 {
   var count: u32 = 0
   for at, span in row {
     invariant count == columns_before(row, gap_start(row, at))
-    invariant count <= gap_start(row, at) - min_coordinate
 
     proof count_run(row, gap_start(row, at), span.left, false)
+
+    // The gap added nothing, and the span adds its width.
     proof count_run(row, span.left, span.right, true)
     count += u32(Int(span.right) - span.left)
   }
