@@ -20,3 +20,4 @@
 - An empty region has no edges to overflow, so it can be moved or grown by any amount. A negative
   margin is still refused.
 - A rectangle that's both inverted and out of range is refused as inverted.
+- A negative margin is refused as negative, even if the other margin would overflow.
