@@ -84,16 +84,15 @@ For every input, unless memory runs out:
 - `grown` adds every cell within the margins, and no other.
 - A rectangle, a move or a growth is refused exactly when an edge wouldn't fit, or a size or a margin
   is negative. Which `Refusal` it gets is proved too, even when there are two reasons.
-- `has` takes at most 128 steps (roughly, loop iterations), however large the region is.
 - No call panics or runs forever.
 
 Where the proofs stop:
 - The edges of a `Rect { … }` that you write yourself are checked at run time, and a bad one panics.
 - The refusals' messages are only tested. So is that `min_coordinate` and `max_coordinate` have the
   values given above, since the claims use them by name.
-- The limit on `has` rests on Stet's model of steps, and no other call's cost is proved. A ladder of
-  250,000 bands and a comb of as many spans test that building, locating, combining and growing
-  them isn't quadratic. The times and sizes under Speed are only measured.
+- No limit on time or memory is proved. A ladder of 250,000 bands and a comb of as many spans test
+  that building, searching, combining and growing them isn't quadratic. The times and sizes under
+  Speed are only measured.
 
 The tests also compare the operations with a plain set of cells (tests/model.tests), on generated
 shapes near the origin and against the grid's edges. Combining, searching and measuring are compared

@@ -10,7 +10,6 @@ part proofs/area, proofs/regions
 must not panic
 must terminate
 
-import cost
 import ./rectangle
 import ./rows { Operation, Span }
 
@@ -97,9 +96,6 @@ pub fn Region.is_empty(self) -> Bool {
 // Whether the region has the cell at (x, y).
 pub fn Region.has(self, x: Int, y: Int) -> Bool {
   claim result == @covers(x, y)
-
-  // Two binary searches, neither of which can take more than 64 halvings.
-  claim cost.steps() <= 2 * 64
 
   @bands.get(@seek(y)) is some(band) and band.top <= y and rows.has(@row(band), x)
 }

@@ -21,6 +21,7 @@ test "a tall ladder is built from shuffled rungs, searched and grown" {
   ladder = Region.of_all(List.filled_by(n, i => Rect.sized(0, 2 * (i * 7919 % n), 9, 1)))
   expect ladder.rect_count() == n
   for y in 0..2 * n {
+    expect ladder.has(4, y) == (y % 2 == 0)
     line = Rect.sized(0, y, 9, 1)
     expect ladder.locate(line) == if y % 2 == 0 { :inside } else { :outside }
     expect Region.of(line).intersection(ladder).is_empty() == (y % 2 == 1)
@@ -36,6 +37,7 @@ test "a wide comb is built from shuffled teeth, searched, combined and grown" {
   comb = Region.of_all(List.filled_by(n, i => Rect.sized(2 * (i * 7919 % n), 0, 1, 9)))
   expect comb.rect_count() == n
   for x in 0..2 * n {
+    expect comb.has(x, 4) == (x % 2 == 0)
     column = Rect.sized(x, 0, 1, 9)
     expect comb.locate(column) == if x % 2 == 0 { :inside } else { :outside }
     expect Region.of(column).intersection(comb).is_empty() == (x % 2 == 1)
