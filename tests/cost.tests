@@ -1,6 +1,7 @@
 // The work of a call should follow the sizes of its input and its answer. These shapes are small
 // both ways, but some of their parts cross each other many millions of times.
 
+import random
 import regions { Rect, Region }
 import tasks
 
@@ -19,4 +20,70 @@ test "a ramp is built from shuffled columns" {
   columns = List.filled_by(n, i => Rect.sized(scatter(i), 0, 1, scatter(i) + 1))
   ramp = cheaply(() => Region.of_all(columns))
   expect ramp.rects() == List.filled_by(n, y => Rect(y, y, n, y + 1))
+}
+
+// The generated shapes all lie in this square.
+const side = 2 * n
+const square = Rect { left: 0, top: 0, right: side, bottom: side }
+
+fn flipped(rect: Rect) -> Rect {
+  Rect { left: rect.top, top: rect.left, right: rect.bottom, bottom: rect.right }
+}
+
+// Many small or thin pieces, with gaps between them.
+type Texture = stripes | diagonal | scattered | ramp | ragged
+
+fn Texture.pieces(self) -> List<Rect> {
+  List.filled_by(n, i => match self {
+    :stripes => Rect(2 * i, 0, 2 * i + 1, side)
+    :diagonal => Rect.sized(2 * i, 2 * i, 1, 1)
+    :scattered => Rect.sized(2 * i, 2 * scatter(i), 1, 1)
+    :ramp => Rect(2 * i, 0, 2 * i + 1, 2 * i + 1)
+    :ragged => Rect.sized(2 * i, scatter(i), 1, n)
+  })
+}
+
+// Ways to cut up the whole square.
+type Tiling = whole | strips | split_strips | nested_corners
+
+fn Tiling.pieces(self) -> List<Rect> {
+  match self {
+    :whole => [square]
+    :strips => List.filled_by(n, i => Rect.sized(2 * i, 0, 2, side))
+    :split_strips => List.filled_by(n, i => Rect(2 * i, 0, 2 * i + 2, 2 * scatter(i)))
+      + List.filled_by(n, i => Rect(2 * i, 2 * scatter(i), 2 * i + 2, side))
+    :nested_corners => List.filled_by(n, i => Rect(2 * i, 2 * i, 2 * i + 2, side))
+      + List.filled_by(n, i => Rect(2 * i + 2, 2 * i, side, 2 * i + 2))
+  }
+}
+
+type Direction = upright | sideways
+
+fn Direction.turn(self, rects: [Rect]) -> List<Rect> {
+  rects.map(rect => if self is :upright { rect } else { flipped(rect) })
+}
+
+type Order = listed | reversed | shuffled | by_left | by_top
+
+fn Order.arrange(self, edit rects: List<Rect>) {
+  var rng = random.new(1)
+  match self {
+    :listed => {}
+    :reversed => rects.reverse()
+    :shuffled => rng.shuffle(edit rects)
+    :by_left => rects.sort_by_int(rect => rect.left)
+    :by_top => rects.sort_by_int(rect => rect.top)
+  }
+}
+
+test "a square is built cheaply, however it's cut up and whatever it hides" (
+  upright: Texture,
+  sideways: Texture,
+  tiling: Tiling,
+  direction: Direction,
+  order: Order,
+) {
+  var rects = upright.pieces() + sideways.pieces().map(flipped) + direction.turn(tiling.pieces())
+  order.arrange(edit rects)
+  expect cheaply(() => Region.of_all(rects)).rects() == [square]
 }
