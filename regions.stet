@@ -5,7 +5,7 @@
 
 pub module
 
-part proofs/area, proofs/regions
+part uniting, proofs/area, proofs/regions
 
 must not panic
 must terminate
@@ -76,14 +76,7 @@ pub fn Region.of_all(rects: [Rect]) -> Region {
     result.covers(x, y) == any rect in rects { rect.has(x, y) }
   }
 
-  decreases rects.size
-
-  match rects {
-    [] => Region.empty()
-    [rect] => Region.of(rect)
-    // Uniting halves sweeps each rectangle log n times, where adding them in turn would take n.
-    else => Region.of_all(rects[..rects.size / 2]).union(Region.of_all(rects[rects.size / 2..]))
-  }
+  unite_slice(rects, min_coordinate, max_coordinate, [])
 }
 
 pub fn Region.is_empty(self) -> Bool {

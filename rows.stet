@@ -3,7 +3,7 @@
 
 part proofs/rows
 
-import ./rectangle { Placement, max_coordinate, min_coordinate }
+import ./rectangle { Coordinate, Placement, max_coordinate, min_coordinate }
 
 // The columns with left <= x < right.
 pub data Span { left: i32, right: i32 } where left < right
@@ -126,6 +126,34 @@ fn add_span(edit row: List<Span>, span: Span) {
   } else {
     row.push(span)
   }
+}
+
+// The columns that any of the spans has. They can overlap, and be in any order.
+pub fn of_all(take spans: List<Span>) -> List<Span> {
+  claim is_canonical(result)
+  claim every x: Int { covers(result, x) == covers(old spans, x) }
+
+  spans.sort_by_int(span => span.left)
+  var row = List<Span>()
+  for at, span in spans {
+    invariant is_canonical(row)
+    invariant if row.last() is some(last) { at > 0 and last.left <= spans[at - 1].left }
+    invariant every x: Int { covers(row, x) == covers(spans[..at], x) }
+
+    if row.last() is some(last) and span.right <= last.right { continue }
+    add_span(edit row, span)
+  }
+
+  row
+}
+
+// Column x if it's in a gap, or else the column where the next gap begins.
+pub fn next_gap(row: [Span], x: Coordinate) -> Coordinate {
+  proved require is_canonical(row)
+  claim x <= result and not covers(row, result)
+  claim every column in x..result { covers(row, column) }
+
+  if row.get(seek(row, x)) is some(span) and span.left <= x { span.right } else { x }
 }
 
 fn start(row: [Span]) -> i32 { row.first()?.left else max_coordinate }

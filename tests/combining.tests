@@ -69,6 +69,10 @@ test "a list of rectangles gives all their cells" (patches: List<Patch>) {
   var cells = Cells()
   for rect in rects { cells.add_all(cells_of(rect)) }
   expect Region.of_all(rects).rects() == canonical_rects(cells)
+
+  // A long list is united in another way.
+  long = rects.flat_map(rect => List.filled(40, rect))
+  expect Region.of_all(long).rects() == canonical_rects(cells)
 }
 
 test "a region can be made again from its rectangles, in any order" (strokes: List<Stroke>) {

@@ -35,6 +35,9 @@ test "huge shapes combine block by block" (first: List<Stroke>, second: List<Str
   expect a.union(b).rects() == stretched_rects(cells_a.union(cells_b))
   expect a.intersection(b).rects() == stretched_rects(cells_a.intersection(cells_b))
   expect a.difference(b).rects() == stretched_rects(cells_a.difference(cells_b))
+
+  long = (a.rects() + b.rects()).flat_map(rect => List.filled(40, rect))
+  expect Region.of_all(long).rects() == stretched_rects(cells_a.union(cells_b))
 }
 
 test "a huge shape and the rest of the grid are measured by their blocks" (strokes: List<Stroke>) {
