@@ -87,3 +87,10 @@ test "a square is built cheaply, however it's cut up and whatever it hides" (
   order.arrange(edit rects)
   expect cheaply(() => Region.of_all(rects)).rects() == [square]
 }
+
+// The dots grow into crossing streaks, and the bars then cover them all.
+test "dots between two bars are grown into one rectangle" {
+  bars = [Rect.sized(0, -1, side, 1), Rect.sized(0, side, side, 1)]
+  region = Region.of_all(Texture.diagonal.pieces() + bars)
+  expect cheaply(() => region.grown(0, side)).rects() == [Rect(0, -1 - side, side, 2 * side + 1)]
+}
