@@ -66,9 +66,8 @@ wires, which makes 7.7 million rectangles of about 8 bytes each:
 | Moving it, and growing it by 10 | 0.02 s, 0.5 s |
 | Testing a point, locating a wire, and intersecting with a wire | 0.4 µs, 4 µs, 5 µs |
 
-Crossing stripes give quadratically many rectangles. `grown` unites its parts by
-halves, so it pays for such a part even if the rest then covers it. The worst that the benchmark
-tries is 20,000 diagonal dots between two bars, which take 3 s and 1 GB to grow into one rectangle.
+Crossing stripes give quadratically many rectangles. But `of_all` and `grown` only pay for crossings
+that show in the answer, whatever order the rectangles come in.
 
 ## What's proved
 For every input, unless memory runs out:

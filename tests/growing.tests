@@ -11,6 +11,20 @@ test "growing adds every cell within the margins" (
   expect region.grown(horizontal, vertical).rects() == expected
 }
 
+// Where many grown bands overlap, they're united in another way.
+test "growing a shape with many thin bands adds every cell within the margins" (
+  strokes: List<Stroke>,
+  horizontal: Length,
+  vertical: Length,
+) {
+  (shape, shape_cells) = draw(strokes)
+  stairs = List.filled_by(12, i => Rect.sized(12 + i, i - 5, 1, 1))
+  region = shape.union(Region.of_all(stairs))
+  cells = shape_cells.union(Set.of(stairs.map(stair => (stair.left, stair.top))))
+  expected = canonical_rects(grow(cells, horizontal, vertical + 4))
+  expect region.grown(horizontal, vertical + 4).rects() == expected
+}
+
 test "growing closes a hole of up to twice the margin" {
   frame = Region.of(Rect(0, 0, 10, 10)).difference(Region.of(Rect(3, 3, 7, 7)))
   expect not frame.grown(1, 1).has(5, 5)
