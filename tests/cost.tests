@@ -135,3 +135,18 @@ test "growing is cheap, whatever it covers up" (
 
   expect cheaply(() => region.grown(horizontal, vertical)) == expected
 }
+
+// Two dots on every other line, far apart. They're on the stripes, or one column to the right.
+fn dot_pairs(is_on_stripes: Bool, height: Int) -> Region {
+  shift = if is_on_stripes { 0 } else { 1 }
+  left = List.filled_by(n, i => Rect.sized(2 * (i % 100) + shift, 2 * i, 1, height))
+  Region.of_all(left + left.map(dot => Rect.sized(dot.left + side - 200, dot.top, 1, height)))
+}
+
+// The wires are one band, which the vias split into thousands.
+test "vias are checked against the wires that enclose them" {
+  wires = Region.of_all(Texture.stripes.pieces())
+  vias = dot_pairs(true, 1)
+  expect cheaply(() => vias.difference(wires)).is_empty()
+  expect cheaply(() => wires.union(vias)) == wires
+}
