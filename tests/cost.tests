@@ -150,3 +150,50 @@ test "vias are checked against the wires that enclose them" {
   expect cheaply(() => vias.difference(wires)).is_empty()
   expect cheaply(() => wires.union(vias)) == wires
 }
+
+type Combination =
+  | stripes_or
+  | or_stripes
+  | stripes_and
+  | and_stripes
+  | stripes_minus
+  | minus_stripes
+
+fn Combination.apply(self, stripes: Region, other: Region) -> Region {
+  match self {
+    :stripes_or => stripes.union(other)
+    :or_stripes => other.union(stripes)
+    :stripes_and => stripes.intersection(other)
+    :and_stripes => other.intersection(stripes)
+    :stripes_minus => stripes.difference(other)
+    :minus_stripes => other.difference(stripes)
+  }
+}
+
+// Whether the other region makes any difference on the stripes, and not between them.
+fn Combination.shows_on_stripes(self) -> Bool {
+  self is :stripes_and | :and_stripes | :stripes_minus
+}
+
+fn toggled(region: Region, dots: Region) -> Region {
+  region.difference(dots).union(dots.difference(region))
+}
+
+// The dots are islands or holes in a block of no, half or all the columns.
+test "combining is cheap wherever the answer is small" {
+  combination = each(Combination.all)
+  block = Region.of(Rect(0, 0, each(0, n, side), side))
+  is_on_stripes = each(true, false)
+  dots = dot_pairs(is_on_stripes, each(1, 2))
+  stripes = Region.of_all(Texture.stripes.pieces())
+
+  plain = combination.apply(stripes, block)
+  do_dots_show = is_on_stripes == combination.shows_on_stripes()
+
+  // Dots that show among the stripes would cut them all, so that answer really is quadratic.
+  if do_dots_show and plain.rect_count() > 1 { return }
+
+  other = toggled(block, dots)
+  expected = if do_dots_show { toggled(plain, dots) } else { plain }
+  expect cheaply(() => combination.apply(stripes, other)) == expected
+}
