@@ -55,8 +55,8 @@ bad edge.
 
 ## Speed
 Testing a point takes two binary searches, and locating a rectangle takes one for each band that it
-crosses. Combining regions is one sweep down both, which reads a band's row again wherever the other
-region splits it. bench/main.stet measured these on one core, with a layout of 100,000 scattered
+crosses. Combining regions is one sweep down both, which skips what can't change the answer.
+bench/main.stet measured these on one core, with a layout of 100,000 scattered
 wires, which makes 7.7 million rectangles of about 8 bytes each:
 
 | Work | Time |
@@ -66,8 +66,8 @@ wires, which makes 7.7 million rectangles of about 8 bytes each:
 | Moving it, and growing it by 10 | 0.02 s, 0.5 s |
 | Testing a point, locating a wire, and intersecting with a wire | 0.4 µs, 4 µs, 5 µs |
 
-Crossing stripes give quadratically many rectangles. But `of_all` and `grown` only pay for crossings
-that show in the answer, whatever order the rectangles come in.
+Crossing stripes give quadratically many rectangles. But building, combining and growing only pay
+for crossings that show in the answer, whatever order the rectangles come in.
 
 ## What's proved
 For every input, unless memory runs out:

@@ -418,7 +418,7 @@ fn continues(upper: Rect, lower: Rect) -> Bool {
     and upper.top <= lower.top <= upper.bottom <= lower.bottom
 }
 
-// Sweeps two regions from top to bottom, stopping wherever a band of either begins or ends.
+// Sweeps two regions from top to bottom, stopping wherever the result's row may change.
 fn combine(operation: Operation, a: Region, b: Region) -> Region {
   claim every x: Int, line: Int {
     result.covers(x, line) == operation.keeps(a.covers(x, line), b.covers(x, line))
@@ -437,7 +437,11 @@ fn combine(operation: Operation, a: Region, b: Region) -> Region {
 
     (row_a, end_a) = a.run_from(at_a, y)
     (row_b, end_b) = b.run_from(at_b, y)
-    end = min(end_a, end_b)
+    end = if end_a < end_b {
+      a.next_change(at_a, y, end_b, row_b, operation.settling_b)
+    } else {
+      b.next_change(at_b, y, end_a, row_a, operation.settling_a)
+    }
 
     // A row that has nothing beside it is copied whole or dropped, with no sweep.
     if row_b.is_empty() {
@@ -449,12 +453,48 @@ fn combine(operation: Operation, a: Region, b: Region) -> Region {
       out.add_band(y, end, row)
     }
 
-    if not row_a.is_empty() and end_a == end { at_a += 1 }
-    if not row_b.is_empty() and end_b == end { at_b += 1 }
+    at_a = a.seek_from(at_a, end)
+    at_b = b.seek_from(at_b, end)
     y = end
   }
 
   out
+}
+
+// How far down from line y, and at most to `limit`, the row changes only in columns that the other
+// operand's row settles. Without this, that row would be swept again for each of these bands.
+fn Region.next_change(self, at: Size, y: i32, limit: i32, other: [Span], settling: Bool) -> i32 {
+  proved require @is_position(at, y) and y < limit and rows.is_canonical(other)
+  claim y < result <= limit
+  claim every x: Int, line: Int {
+    if y <= line < result and rows.covers(other, x) != settling {
+      @covers(x, line) == @covers(x, y)
+    }
+  }
+
+  var (row, end) = @run_from(at, y)
+  var at_row = at
+  while end < limit {
+    invariant y < end and rows.is_canonical(row)
+    invariant at_row <= @bands.size and every band in @bands[..at_row] { band.bottom <= end }
+    invariant every x: Int, line: Int {
+      if y <= line < end and rows.covers(other, x) != settling {
+        @covers(x, line) == rows.covers(row, x)
+      }
+    }
+
+    decreases max_coordinate - end
+
+    at_row = @seek_from(at_row, end)
+    (next_row, next_end) = @run_from(at_row, end)
+
+    // If the other row is short, sweeping it again costs less than finding out whether to.
+    if other.size <= row.size + next_row.size { return end }
+    if not rows.differ_only_at(row, next_row, other, settling) { return end }
+    (row, end) = (next_row, next_end)
+  }
+
+  limit
 }
 
 fn Region.row(self, band: Band) -> [Span] {
@@ -470,6 +510,16 @@ fn Region.seek(self, y: Int) -> Size {
   claim @is_position(result, y)
 
   @bands.partition_point(band => band.bottom <= y)
+}
+
+// The same, found by stepping down from a band that isn't below it.
+fn Region.seek_from(self, from: Size, y: Int) -> Size {
+  proved require from <= @bands.size and every band in @bands[..from] { band.bottom <= y }
+  claim @is_position(result, y)
+
+  var at = from
+  while at < @bands.size and @bands[at].bottom <= y { at += 1 }
+  at
 }
 
 // The row at line y, and the line down to which it stays the same. `at` is @seek(y).

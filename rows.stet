@@ -35,7 +35,13 @@ spec fn is_position(row: [Span], at: Int, x: Int) -> Bool {
   0 <= at <= row.size and every i in 0..row.size { (i < at) == (row[i].right <= x) }
 }
 
-pub type Operation = union | intersection | difference
+// If whether an operand has a cell is as in its column here, that settles the result for that cell,
+// and the other operand makes no difference.
+pub table Operation | settling_a: Bool | settling_b: Bool {
+  union             | true             | true
+  intersection      | false            | false
+  difference        | false            | true
+}
 
 // Whether a cell is in the result, given which of the two operands have it.
 pub fn Operation.keeps(self, in_a: Bool, in_b: Bool) -> Bool {
@@ -173,6 +179,11 @@ fn run_from(row: [Span], at: Size, x: i32) -> (Bool, i32) {
   if span.left <= x { (true, span.right) } else { (false, span.left) }
 }
 
+// Whether so many spans from `at` on end by column x that a search is faster than sweeping them.
+fn is_far(row: [Span], at: Size, x: i32) -> Bool {
+  row.get(at + 8) is some(span) and span.right <= x
+}
+
 // Sweeps two rows from left to right, and replaces `out` with the columns that the operation keeps.
 pub fn combine(operation: Operation, a: [Span], b: [Span], edit out: List<Span>) {
   proved require is_canonical(a) and is_canonical(b)
@@ -194,12 +205,39 @@ pub fn combine(operation: Operation, a: [Span], b: [Span], edit out: List<Span>)
 
     (in_a, end_a) = run_from(a, at_a, x)
     (in_b, end_b) = run_from(b, at_b, x)
-    end = min(end_a, end_b)
+    var end = min(end_a, end_b)
+
+    // Where one row settles the result, the other's spans needn't be read.
+    if is_far(b, at_b, end_a) and in_a == operation.settling_a {
+      end = end_a
+      at_b = seek(b, end)
+    } else if is_far(a, at_a, end_b) and in_b == operation.settling_b {
+      end = end_b
+      at_a = seek(a, end)
+    }
+
     if operation.keeps(in_a, in_b) { add_span(edit out, Span { left: x, right: end }) }
     if in_a and end_a == end { at_a += 1 }
     if in_b and end_b == end { at_b += 1 }
     x = end
   }
+}
+
+// Whether two rows differ only in columns that `mask` has, or if not `is_covered`, that it lacks.
+pub fn differ_only_at(a: [Span], b: [Span], mask: [Span], is_covered: Bool) -> Bool {
+  proved require is_canonical(a) and is_canonical(b) and is_canonical(mask)
+  claim if result {
+    every x: Int {
+      covers(a, x) == covers(b, x) or covers(mask, x) == is_covered
+    }
+  }
+
+  var only_a = List<Span>(), only_b = List<Span>()
+  combine(:difference, a, b, edit only_a)
+  combine(:difference, b, a, edit only_b)
+  wanted: Placement = if is_covered { :inside } else { :outside }
+  only_a.all(span => locate(mask, span) == wanted)
+    and only_b.all(span => locate(mask, span) == wanted)
 }
 
 // The columns that are within `margin` of one of the row's.

@@ -1,9 +1,9 @@
 // A row is drawn from the bits of a number, so that every row of this width can be tried.
 const width = 6
 
-fn row_of(bits: Int) -> List<Span> {
+fn row_of(bits: Int, columns: Int = width) -> List<Span> {
   var row = List<Span>(), left = 0
-  for x in 0..=width {
+  for x in 0..=columns {
     if (bits >> x) & 1 == 1 { continue }
     if left < x { row.push(Span { left: i32(left), right: i32(x) }) }
     left = x + 1
@@ -32,6 +32,25 @@ test "combining any two short rows agrees with their bits" {
       expect out == row_of(a & b)
       combine(:difference, row_of(a), row_of(b), edit out)
       expect out == row_of(a & ~b)
+    }
+  }
+}
+
+test "combining a comb with any one span or gap agrees with their bits" {
+  columns = 30
+  (all, comb) = ((1 << columns) - 1, 0x1555_5555)
+  var out = List<Span>()
+  for right in 0..=columns {
+    for left in 0..=right {
+      span = (1 << right) - (1 << left)
+      for (a, b) in [(comb, span), (span, comb), (comb, all - span), (all - span, comb)] {
+        combine(:union, row_of(a, columns), row_of(b, columns), edit out)
+        expect out == row_of(a | b, columns)
+        combine(:intersection, row_of(a, columns), row_of(b, columns), edit out)
+        expect out == row_of(a & b, columns)
+        combine(:difference, row_of(a, columns), row_of(b, columns), edit out)
+        expect out == row_of(a & ~b, columns)
+      }
     }
   }
 }

@@ -51,6 +51,19 @@ test "each operation agrees with working cell by cell" (first: List<Stroke>, sec
   expect (a == b) == (cells_a == cells_b)
 }
 
+// A long row isn't swept again for changes that it hides, and these stripes hide many.
+test "combining with stripes agrees with working cell by cell" (strokes: List<Stroke>) {
+  (a, cells_a) = draw(strokes)
+  (stripes, cells_b) = draw(List.filled_by(12, i => {
+    Stroke.paint(Patch { x: 2 * (i / 2) - 5, y: 6 * (i % 2) - 5, width: 1, height: 6 })
+  }))
+
+  expect a.union(stripes).rects() == canonical_rects(cells_a.union(cells_b))
+  expect stripes.intersection(a).rects() == canonical_rects(cells_a.intersection(cells_b))
+  expect a.difference(stripes).rects() == canonical_rects(cells_a.difference(cells_b))
+  expect stripes.difference(a).rects() == canonical_rects(cells_b.difference(cells_a))
+}
+
 test "the laws of set algebra hold" (
   first: List<Stroke>,
   second: List<Stroke>,
