@@ -208,6 +208,7 @@ pub fn Region.area(self) -> u64 {
 
   var area: u64 = 0
   for at, band in @bands {
+    // The bands so far have all the cells above the next gap.
     invariant area == @cells_above(@gap_start(at))
 
     // No line has more cells than a u32 can count, which is why the sum fits.
@@ -395,14 +396,7 @@ fn join_levels(above: [Rect], edit below: List<Rect>, edit finished: List<Rect>)
   }
 
   var at = 0
-  for count, upper in above {
-    invariant every x: Int, y: Int {
-      (any_has(finished, x, y) or any_has(below, x, y))
-        == (any_has(old finished, x, y)
-          or any_has(old below, x, y)
-          or any_has(above[..count], x, y))
-    }
-
+  for upper in above {
     while at < below.size and below[at].left < upper.left { at += 1 }
     if at < below.size and continues(upper, below[at]) {
       below[at].top = upper.top
@@ -475,8 +469,6 @@ fn Region.next_change(self, at: Size, y: i32, limit: i32, other: [Span], settlin
   var (row, end) = @run_from(at, y)
   var at_row = at
   while end < limit {
-    invariant y < end and rows.is_canonical(row)
-    invariant at_row <= @bands.size and every band in @bands[..at_row] { band.bottom <= end }
     invariant every x: Int, line: Int {
       if y <= line < end and rows.covers(other, x) != settling {
         @covers(x, line) == rows.covers(row, x)

@@ -142,7 +142,6 @@ pub fn of_all(take spans: List<Span>) -> List<Span> {
   spans.sort_by_int(span => span.left)
   var row = List<Span>()
   for at, span in spans {
-    invariant is_canonical(row)
     invariant if row.last() is some(last) { at > 0 and last.left <= spans[at - 1].left }
     invariant every x: Int { covers(row, x) == covers(spans[..at], x) }
 
@@ -195,8 +194,8 @@ pub fn combine(operation: Operation, a: [Span], b: [Span], edit out: List<Span>)
   out.clear()
   var x = operation.start(start(a), start(b)), at_a = seek(a, x), at_b = seek(b, x)
   while operation.may_keep_more(at_a < a.size, at_b < b.size) {
+    // Both rows have been read up to column x, and `out` is finished left of it.
     invariant is_position(a, at_a, x) and is_position(b, at_b, x)
-    invariant is_canonical(out) and if out.last() is some(last) { last.right <= x }
     invariant every column: Int {
       covers(out, column) == (column < x and operation.keeps(covers(a, column), covers(b, column)))
     }

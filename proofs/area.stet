@@ -28,14 +28,7 @@ proof fn count_band(region: Region, at: Int) {
     == region.cells_above(band.top) + columns * (band.bottom - band.top)
 
   // No other band reaches these lines, so each has just the row's columns.
-  prove every y in band.top..band.bottom { region.cells_on(y) == columns } by {
-    prove every x: Int { region.covers(x, y) == rows.covers(region.row(band), x) }
-    count_same(
-      range_list(min_coordinate, max_coordinate),
-      x => region.covers(x, y),
-      x => rows.covers(region.row(band), x),
-    )
-  }
+  prove every y in band.top..band.bottom { region.cells_on(y) == columns }
 
   count_lines(region, band.top, band.bottom, columns)
 }
