@@ -63,6 +63,15 @@ fn time_hard_shapes() {
   dots = Region.of_all(List.filled_by(20_000, i => Rect.sized(2 * i, 2 * i, 1, 1)))
   bars = Region.of_all([Rect.sized(0, -1, 40_000, 1), Rect.sized(0, 40_000, 40_000, 1)])
   time("grow bars over 20,000 diagonal dots", () => dots.union(bars).grown(0, 40_000).rect_count())
+
+  var columns = List.filled_by(100_000, i => Rect(i, 0, i + 1, i + 1)), rng = random.new(5)
+  rng.shuffle(edit columns)
+  time("unite 100,000 shuffled columns of a ramp", () => Region.of_all(columns).rect_count())
+
+  wires = Region.of_all(List.filled_by(100_000, i => Rect.sized(2 * i, 0, 1, 200_000)))
+  vias =
+    Region.of_all(List.filled_by(100_000, i => Rect.sized(2 * rng.below(100_000), 2 * i, 1, 1)))
+  time("unite 100,000 wires with their vias", () => wires.union(vias).rect_count())
 }
 
 fn main() {

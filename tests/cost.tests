@@ -7,7 +7,8 @@ import tasks
 
 const n = 20_000
 
-// Both limits are at least ten times what any call here needs, and well below n * n.
+// Both limits are at least four times what any call here needs, and well below what n * n would. A
+// test counts CPU time in steps, so a slow machine makes no difference.
 fn cheaply<E: Copy>(work: concurrent fn() -> Region fails E) -> Region {
   tasks.isolated(limits: tasks.Limits { cpu: :total(4s), memory: 128 << 20 }, work)
 }
