@@ -4,6 +4,9 @@
 - Does a rectangle with no cells lie inside a region or outside it? SPEC.md doesn't say, and both
   are true of it in a sense. It's reported as outside, so that "inside" and "across" always mean that
   there's a shared cell to paint or to report.
+- Should callers be able to write a `Rect { … }` or its fields? SPEC.md says that overflow is refused,
+  but a bad edge written that way panics. They can today, so that a rectangle can be a constant or a
+  changed copy. Making the fields read-only would rule out the panic, and break callers that do that.
 
 ## Rules that must always hold
 1. Uniting, intersecting or subtracting gives just the cells that I'd get by going cell by cell.
@@ -14,6 +17,8 @@
 4. Moving a region moves every cell by the same amount, and moving it back restores it.
 5. Growing a region adds every cell within my margins, and no other.
 6. A coordinate never wraps around or gets clipped. What doesn't fit is refused, and what fits isn't.
+7. If my input and my answer are both small, building, combining or growing is never quadratic in time
+   or memory.
 
 ## Other rules
 - The grid's last column and line are at `max_coordinate - 1`, since a high edge has to fit too.

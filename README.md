@@ -56,15 +56,15 @@ bad edge.
 ## Speed
 Testing a point takes two binary searches, and locating a rectangle takes one for each band that it
 crosses. Combining regions is one sweep down both, which skips what can't change the answer.
-bench/main.stet measured these on one core, with a layout of 100,000 scattered
-wires, which makes 7.7 million rectangles of about 8 bytes each:
+bench/main.stet measured these on one core, with a layout of 100,000 scattered wires, which makes
+7.7 million rectangles of about 8 bytes each:
 
 | Work | Time |
 |-|-|
-| Building the layout | 0.3 s |
-| Uniting, intersecting or subtracting two of them | 0.2 s |
-| Moving it, and growing it by 10 | 0.02 s, 0.5 s |
-| Testing a point, locating a wire, and intersecting with a wire | 0.4 µs, 4 µs, 5 µs |
+| Building the layout | 0.7 s |
+| Uniting, intersecting or subtracting two of them | 0.25 to 0.4 s |
+| Moving it, and growing it by 10 | 0.04 s, 0.9 s |
+| Testing a point, locating a wire, and intersecting with a wire | 1 µs, 15 µs, 30 µs |
 
 Crossing stripes give quadratically many rectangles. But building, combining and growing only pay
 for crossings that show in the answer, whatever order the rectangles come in.
@@ -89,9 +89,9 @@ Where the proofs stop:
 - The edges of a `Rect { … }` that you write yourself are checked at run time, and a bad one panics.
 - The refusals' messages are only tested. So is that `min_coordinate` and `max_coordinate` have the
   values given above, since the claims use them by name.
-- No limit on time or memory is proved. A ladder of 250,000 bands and a comb of as many spans test
-  that building, searching, combining and growing them isn't quadratic. The times and sizes under
-  Speed are only measured.
+- No limit on time or memory is proved. It's only tested that large shapes with small answers stay
+  cheap: ladders and combs in tests/large.tests, and hidden crossings in tests/cost.tests. The times
+  and sizes under Speed are only measured.
 
 The tests also compare the operations with a plain set of cells (tests/model.tests), on generated
 shapes near the origin and against the grid's edges. Combining, searching and measuring are compared
