@@ -1,12 +1,7 @@
 # Notes
 
 ## Open questions
-- Does a rectangle with no cells lie inside a region or outside it? SPEC.md doesn't say, and both
-  are true of it in a sense. It's reported as outside, so that "inside" and "across" always mean that
-  there's a shared cell to paint or to report.
-- Should callers be able to write a `Rect { … }` or its fields? SPEC.md says that overflow is refused,
-  but a bad edge written that way panics. They can today, so that a rectangle can be a constant or a
-  changed copy. Making the fields read-only would rule out the panic, and break callers that do that.
+None.
 
 ## Rules that must always hold
 1. Uniting, intersecting or subtracting gives just the cells that I'd get by going cell by cell.
@@ -19,6 +14,13 @@
 6. A coordinate never wraps around or gets clipped. What doesn't fit is refused, and what fits isn't.
 7. If my input and my answer are both small, building, combining or growing is never quadratic in time
    or memory.
+8. Shrinking, narrow parts, narrow gaps and crowded cells give just the cells that I'd get by going
+   cell by cell, right up to the grid's edges. Everything beyond the grid is clear space, and none of
+   them is refused for overflow.
+9. Every cell of my region is in exactly one piece, and no other cell is in any. Each piece is connected
+   and not empty, and no two share a side.
+10. Splitting into pieces is never quadratic in time or memory. If shrinking or a check can be, on a
+    small region with a small answer, README.md names the shape.
 
 ## Other rules
 - The grid's last column and line are at `max_coordinate - 1`, since a high edge has to fit too.
