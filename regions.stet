@@ -5,7 +5,7 @@
 
 pub module
 
-part uniting, proofs/area, proofs/regions
+part brushes, checking, uniting, proofs/area, proofs/regions
 
 must not panic
 must terminate

@@ -2,7 +2,7 @@
 
 import regions { Rect, Region }
 import ./model {
-  Cells, Patch, Stroke, bounds, canonical_rects, draw_cells, draw_region, grow, placement,
+  Cells, Patch, Stroke, bounds, canonical_rects, draw_cells, draw_region, grow, placement, shrink,
 }
 
 // The limits that README.md gives. They're written out so that they don't come from the package.
@@ -111,4 +111,15 @@ test "growing at the edges is refused just when a new cell would be off the grid
   } else {
     expect region.grown(horizontal, vertical) fails :overflow
   }
+}
+
+test "shrinking eats in from the grid's edges" (
+  site: Site,
+  strokes: List<Stroke>,
+  horizontal: Margin,
+  vertical: Margin,
+) {
+  (region, cells) = site.draw(strokes)
+  expected = canonical_rects(shrink(cells, horizontal, vertical))
+  expect region.shrunk(horizontal, vertical).rects() == expected
 }

@@ -1,5 +1,5 @@
-// A plain version of a region, as a set of cells. It's written from SPEC.md, and uses nothing of
-// the package's but the fields of a Rect.
+// A plain version of a region, as a set of cells. It's written from SPEC.md and the tickets, and
+// uses nothing of the package's but the fields of a Rect.
 
 import regions { Placement, Rect, Region }
 
@@ -120,4 +120,8 @@ pub fn bounds(cells: Cells) -> Rect? {
     right: (try xs.max()) + 1,
     bottom: (try ys.max()) + 1,
   }
+}
+
+pub fn shrink(cells: Cells, horizontal: Int, vertical: Int) -> Cells {
+  cells.filter(cell => cells.has_all(grow(Set.of([cell]), horizontal, vertical)))
 }

@@ -1,0 +1,82 @@
+// Finds where a rectangle fits, and what it covers there. Shrinking and the checks are made of
+// these.
+
+part of regions
+
+// A rectangle that's held by one of its cells, the anchor, and reaches this far from it each way.
+// It can be larger than the grid.
+data Brush { left: Int, up: Int, right: Int, down: Int }
+  where left >= 0 and up >= 0 and right >= 0 and down >= 0
+
+fn Brush.centered(horizontal: Int, vertical: Int) -> Brush {
+  proved require horizontal >= 0 and vertical >= 0
+
+  Brush { left: horizontal, up: vertical, right: horizontal, down: vertical }
+}
+
+fn Brush.reversed(self) -> Brush { Brush { left: @right, up: @down, right: @left, down: @up } }
+
+// What the brush covers within `clip`, as its anchor goes over a rectangle.
+fn Brush.stroke(self, anchors: Rect, clip: Rect) -> Rect {
+  Rect {
+    left: moved_within(anchors.left, -@left, clip.left, clip.right),
+    top: moved_within(anchors.top, -@up, clip.top, clip.bottom),
+    right: moved_within(anchors.right, @right, clip.left, clip.right),
+    bottom: moved_within(anchors.bottom, @down, clip.top, clip.bottom),
+  }
+}
+
+// The nearest edge to `edge + offset` from `low` to `high`. That sum itself may not fit in an Int.
+fn moved_within(edge: Coordinate, offset: Int, low: Coordinate, high: Coordinate) -> Coordinate {
+  proved require low <= high
+  claim result == max(low, min(edge + offset, high))
+
+  edge + offset.clamp(low - edge, high - edge)
+}
+
+// What the brush covers within `clip`, as its anchor goes over the region.
+fn Region.painted(self, brush: Brush, clip: Rect) -> Region {
+  claim every x: Int, y: Int {
+    result.covers(x, y)
+      == (clip.has(x, y) and any anchor_x: Int, anchor_y: Int {
+        @covers(anchor_x, anchor_y) and brush.at(anchor_x, anchor_y).has(x, y)
+      })
+  }
+
+  // Growing by nothing joins up the slivers that the bands cut a tall shape into.
+  Region.of_all(@grown_rects(0, 0).map(anchors => brush.stroke(anchors, clip)))
+}
+
+// The anchors within `clip` at which the brush is wholly clear of the region.
+fn Region.anchors_outside(self, brush: Brush, clip: Rect) -> Region {
+  claim every x: Int, y: Int {
+    result.covers(x, y) == (clip.has(x, y) and @avoids(brush.at(x, y)))
+  }
+
+  Region.of(clip).difference(@painted(brush.reversed(), clip))
+}
+
+// The anchors at which the brush is wholly inside the region.
+fn Region.anchors_inside(self, brush: Brush) -> Region {
+  claim every x: Int, y: Int { result.covers(x, y) == @fills(brush.at(x, y)) }
+
+  bounds = @bounds() else return Region.empty()
+  if brush.left >= bounds.width() - brush.right or brush.up >= bounds.height() - brush.down {
+    return Region.empty()
+  }
+
+  // From these anchors the brush stays within the bounds, so it only has to miss the gaps.
+  inner = Rect {
+    left: bounds.left + brush.left,
+    top: bounds.top + brush.up,
+    right: bounds.right - brush.right,
+    bottom: bounds.bottom - brush.down,
+  }
+
+  Region.of(bounds).difference(self).anchors_outside(brush, inner)
+}
+
+// The cells that the brush covers when its anchor is at (x, y).
+spec fn Brush.at(self, x: Int, y: Int) -> Window {
+  Window { left: x - @left, top: y - @up, right: x + @right + 1, bottom: y + @down + 1 }
+}

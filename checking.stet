@@ -1,0 +1,51 @@
+// Shrinking, and the checks that find where one layer is too thin or too close to itself.
+
+part of regions
+
+// Keeps just the cells for which every cell within the margins is in the region. Everything beyond
+// the grid is clear, so this eats in from the grid's edge too.
+pub fn Region.shrunk(self, horizontal: Int, vertical: Int) -> Region fails Refusal {
+  claim if horizontal < 0 or vertical < 0 { fails :negative_margin } else { succeeds }
+  claim if succeeds {
+    every x: Int, y: Int {
+      result.covers(x, y) == @fills(Window.around(x, y, horizontal, vertical))
+    }
+  }
+
+  if horizontal < 0 or vertical < 0 { fail :negative_margin }
+  @anchors_inside(Brush.centered(horizontal, vertical))
+}
+
+// The claims above are written in terms of these definitions, which are never compiled.
+
+// A rectangle whose edges have no limits, so it can reach any distance beyond the grid.
+pub spec data Window { left: Int, top: Int, right: Int, bottom: Int }
+
+// The cells that are within these margins of (x, y).
+pub spec fn Window.around(x: Int, y: Int, horizontal: Int, vertical: Int) -> Window {
+  Window {
+    left: x - horizontal,
+    top: y - vertical,
+    right: x + horizontal + 1,
+    bottom: y + vertical + 1,
+  }
+}
+
+pub spec fn Window.has(self, x: Int, y: Int) -> Bool { @left <= x < @right and @top <= y < @bottom }
+
+// Whether the region has all of a window's cells. `every` only goes as far as an Int does, so this
+// says itself that the window is on the grid.
+pub spec fn Region.fills(self, window: Window) -> Bool {
+  is_on_grid(window.left, window.top)
+    and is_on_grid(window.right - 1, window.bottom - 1)
+    and every x: Int, y: Int {
+      if window.has(x, y) { @covers(x, y) }
+    }
+}
+
+// Whether the region has none of a window's cells.
+pub spec fn Region.avoids(self, window: Window) -> Bool {
+  every x: Int, y: Int {
+    if window.has(x, y) { not @covers(x, y) }
+  }
+}
