@@ -5,11 +5,12 @@
 
 pub module
 
-part brushes, checking, uniting, proofs/area, proofs/regions
+part brushes, checking, pieces, uniting, proofs/area, proofs/regions
 
 must not panic
 must terminate
 
+import ./groups { Groups }
 import ./rectangle
 import ./rows { Operation, Span }
 

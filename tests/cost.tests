@@ -9,7 +9,7 @@ const n = 20_000
 
 // Both limits are at least four times what any call here needs, and well below what n * n would. A
 // test counts CPU time in steps, so a slow machine makes no difference.
-fn cheaply<E: Copy>(work: concurrent fn() -> Region fails E) -> Region {
+fn cheaply<T: Copy + Owned, E: Copy>(work: concurrent fn() -> T fails E) -> T {
   tasks.isolated(limits: tasks.Limits { cpu: :total(4s), memory: 128 << 20 }, work)
 }
 
@@ -197,4 +197,17 @@ test "combining is cheap wherever the answer is small" {
   other = toggled(block, dots)
   expected = if do_dots_show { toggled(plain, dots) } else { plain }
   expect cheaply(() => combination.apply(stripes, other)) == expected
+}
+
+test "any texture is split into its pieces cheaply" {
+  rects = each(Texture.all).pieces().map(flipped)
+  region = Region.of_all(rects)
+  expect cheaply(() => region.pieces()) == rects.map(rect => Region.of(rect))
+}
+
+// The teeth are only found to be one piece at the spine, which may come first or last.
+test "a comb is found to be one piece cheaply" {
+  spine = Rect.sized(0, each(-1, n, side), side, 1)
+  comb = Region.of_all(each(Direction.all).turn(Texture.stripes.pieces() + [spine]))
+  expect cheaply(() => comb.pieces()) == [comb]
 }

@@ -2,7 +2,8 @@
 
 import regions { Rect, Region }
 import ./model {
-  Cells, Patch, Stroke, bounds, canonical_rects, draw_cells, draw_region, grow, placement, shrink,
+  Cells, Patch, Stroke, bounds, canonical_rects, draw_cells, draw_region, grow, pieces, placement,
+  shrink, speckles,
 }
 
 // The limits that README.md gives. They're written out so that they don't come from the package.
@@ -122,4 +123,9 @@ test "shrinking eats in from the grid's edges" (
   (region, cells) = site.draw(strokes)
   expected = canonical_rects(shrink(cells, horizontal, vertical))
   expect region.shrunk(horizontal, vertical).rects() == expected
+}
+
+test "a shape at the edges is split into its pieces" (site: Site, seed: u64) {
+  (region, cells) = site.draw(speckles(seed))
+  expect region.pieces().map(piece => piece.rects()) == pieces(cells).map(canonical_rects)
 }

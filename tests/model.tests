@@ -1,6 +1,7 @@
 // A plain version of a region, as a set of cells. It's written from SPEC.md and the tickets, and
 // uses nothing of the package's but the fields of a Rect.
 
+import random
 import regions { Placement, Rect, Region }
 
 pub type Cells = Set<(Int, Int)>
@@ -26,6 +27,20 @@ pub fn Patch.clipped(self, limit: Int) -> Rect {
 
 // Painting patches and erasing others makes shapes with holes and separate pieces.
 pub type Stroke = paint(Patch) | erase(Patch)
+
+// Paints an 8 by 8 square at random, a cell at a time. That makes many more pieces, notches and
+// corners that touch than generated strokes do.
+pub fn speckles(seed: u64) -> List<Stroke> {
+  var rng = random.new(seed), strokes = List<Stroke>()
+  density = 1 + rng.below(9)
+  for y in -4..4 {
+    for x in -4..4 {
+      if rng.below(10) < density { strokes.push(:paint(Patch { x, y, width: 1, height: 1 })) }
+    }
+  }
+
+  strokes
+}
 
 pub fn cells_of(rect: Rect) -> Cells {
   var cells = Cells()
@@ -124,4 +139,22 @@ pub fn bounds(cells: Cells) -> Rect? {
 
 pub fn shrink(cells: Cells, horizontal: Int, vertical: Int) -> Cells {
   cells.filter(cell => cells.has_all(grow(Set.of([cell]), horizontal, vertical)))
+}
+
+// Floods out from each cell that no piece has yet, in reading order.
+pub fn pieces(cells: Cells) -> List<Cells> {
+  var found = List<Cells>()
+  for first in cells.keys().sorted_by(((x, y)) => (y, x)) {
+    if found.any(piece => piece.has(first)) { continue }
+    var piece = Cells(), waiting: List<(Int, Int)> = [first]
+    while waiting.pop() is some((x, y)) {
+      if not cells.has((x, y)) or piece.has((x, y)) { continue }
+      piece.add((x, y))
+      waiting.extend([(x - 1, y), (x + 1, y), (x, y - 1), (x, y + 1)])
+    }
+
+    found.push(piece)
+  }
+
+  found
 }
