@@ -14,6 +14,11 @@ fn Brush.centered(horizontal: Int, vertical: Int) -> Brush {
   Brush { left: horizontal, up: vertical, right: horizontal, down: vertical }
 }
 
+// A brush that's held by its top left cell. It always has that one, so a size of 0 acts as 1.
+fn Brush.sized(width: Int, height: Int) -> Brush {
+  Brush { left: 0, up: 0, right: max(width, 1) - 1, down: max(height, 1) - 1 }
+}
+
 fn Brush.reversed(self) -> Brush { Brush { left: @right, up: @down, right: @left, down: @up } }
 
 // What the brush covers within `clip`, as its anchor goes over a rectangle.

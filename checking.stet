@@ -16,6 +16,22 @@ pub fn Region.shrunk(self, horizontal: Int, vertical: Int) -> Region fails Refus
   @anchors_inside(Brush.centered(horizontal, vertical))
 }
 
+// The region's cells that lie in no rectangle of this size that's wholly inside the region. A width
+// or height of 0 acts as 1, which sets no limit in that direction.
+pub fn Region.narrow_parts(self, width: Int, height: Int) -> Region fails Refusal {
+  claim if width < 0 or height < 0 { fails :inverted } else { succeeds }
+  claim if succeeds {
+    every x: Int, y: Int {
+      result.covers(x, y) == (@covers(x, y) and not @has_room_inside(x, y, width, height))
+    }
+  }
+
+  if width < 0 or height < 0 { fail :inverted }
+  bounds = @bounds() else return Region.empty()
+  brush = Brush.sized(width, height)
+  @difference(@anchors_inside(brush).painted(brush, bounds))
+}
+
 // The claims above are written in terms of these definitions, which are never compiled.
 
 // A rectangle whose edges have no limits, so it can reach any distance beyond the grid.
@@ -33,6 +49,10 @@ pub spec fn Window.around(x: Int, y: Int, horizontal: Int, vertical: Int) -> Win
 
 pub spec fn Window.has(self, x: Int, y: Int) -> Bool { @left <= x < @right and @top <= y < @bottom }
 
+pub spec fn Window.is_sized(self, width: Int, height: Int) -> Bool {
+  @right - @left == max(width, 1) and @bottom - @top == max(height, 1)
+}
+
 // Whether the region has all of a window's cells. `every` only goes as far as an Int does, so this
 // says itself that the window is on the grid.
 pub spec fn Region.fills(self, window: Window) -> Bool {
@@ -47,5 +67,12 @@ pub spec fn Region.fills(self, window: Window) -> Bool {
 pub spec fn Region.avoids(self, window: Window) -> Bool {
   every x: Int, y: Int {
     if window.has(x, y) { not @covers(x, y) }
+  }
+}
+
+// Whether (x, y) is in a rectangle of this size that's wholly inside the region.
+pub spec fn Region.has_room_inside(self, x: Int, y: Int, width: Int, height: Int) -> Bool {
+  any window: Window {
+    window.is_sized(width, height) and window.has(x, y) and @fills(window)
   }
 }

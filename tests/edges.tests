@@ -2,8 +2,8 @@
 
 import regions { Rect, Region }
 import ./model {
-  Cells, Patch, Stroke, bounds, canonical_rects, draw_cells, draw_region, grow, pieces, placement,
-  shrink, speckles,
+  Cells, Patch, Stroke, bounds, canonical_rects, draw_cells, draw_region, grow, narrow_parts,
+  pieces, placement, shrink, speckles,
 }
 
 // The limits that README.md gives. They're written out so that they don't come from the package.
@@ -128,4 +128,15 @@ test "shrinking eats in from the grid's edges" (
 test "a shape at the edges is split into its pieces" (site: Site, seed: u64) {
   (region, cells) = site.draw(speckles(seed))
   expect region.pieces().map(piece => piece.rects()) == pieces(cells).map(canonical_rects)
+}
+
+test "a part has no room beyond the grid's edges" (
+  site: Site,
+  seed: u64,
+  width: Margin,
+  height: Margin,
+) {
+  (region, cells) = site.draw(speckles(seed))
+  expected = canonical_rects(narrow_parts(cells, width, height))
+  expect region.narrow_parts(width, height).rects() == expected
 }

@@ -141,6 +141,18 @@ pub fn shrink(cells: Cells, horizontal: Int, vertical: Int) -> Cells {
   cells.filter(cell => cells.has_all(grow(Set.of([cell]), horizontal, vertical)))
 }
 
+// Whether a cell is in some rectangle of this size whose cells all pass a test.
+fn has_room(cell: (Int, Int), width: Int, height: Int, passes: fn((Int, Int)) -> Bool) -> Bool {
+  offsets = cells_of(Rect { left: 0, top: 0, right: max(width, 1), bottom: max(height, 1) })
+  offsets.any(((back, up)) => {
+    offsets.all(((dx, dy)) => passes((cell.0 - back + dx, cell.1 - up + dy)))
+  })
+}
+
+pub fn narrow_parts(cells: Cells, width: Int, height: Int) -> Cells {
+  cells.filter(cell => not has_room(cell, width, height, other => cells.has(other)))
+}
+
 // Floods out from each cell that no piece has yet, in reading order.
 pub fn pieces(cells: Cells) -> List<Cells> {
   var found = List<Cells>()
