@@ -14,9 +14,19 @@ fn Brush.centered(horizontal: Int, vertical: Int) -> Brush {
   Brush { left: horizontal, up: vertical, right: horizontal, down: vertical }
 }
 
-// A brush that's held by its top left cell. It always has that one, so a size of 0 acts as 1.
-fn Brush.sized(width: Int, height: Int) -> Brush {
-  Brush { left: 0, up: 0, right: max(width, 1) - 1, down: max(height, 1) - 1 }
+table Corner   | is_right: Bool | is_bottom: Bool {
+  top_left     | false          | false
+  top_right    | true           | false
+  bottom_left  | false          | true
+  bottom_right | true           | true
+}
+
+// A brush that's held by the cell in one corner. It always has that cell, so a size of 0 acts as 1.
+fn Brush.sized(width: Int, height: Int, corner: Corner) -> Brush {
+  (columns, lines) = (max(width, 1) - 1, max(height, 1) - 1)
+  (left, right) = if corner.is_right { (columns, 0) } else { (0, columns) }
+  (up, down) = if corner.is_bottom { (lines, 0) } else { (0, lines) }
+  Brush { left, up, right, down }
 }
 
 fn Brush.reversed(self) -> Brush { Brush { left: @right, up: @down, right: @left, down: @up } }

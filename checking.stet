@@ -28,8 +28,49 @@ pub fn Region.narrow_parts(self, width: Int, height: Int) -> Region fails Refusa
 
   if width < 0 or height < 0 { fail :inverted }
   bounds = @bounds() else return Region.empty()
-  brush = Brush.sized(width, height)
+  brush = Brush.sized(width, height, :top_left)
   @difference(@anchors_inside(brush).painted(brush, bounds))
+}
+
+// The cells outside the region that lie in no rectangle of this size that's wholly clear of it,
+// which includes notches and small holes. A clear rectangle may reach beyond the grid. A width or
+// height of 0 acts as 1.
+pub fn Region.narrow_gaps(self, width: Int, height: Int) -> Region fails Refusal {
+  claim if width < 0 or height < 0 { fails :inverted } else { succeeds }
+  claim if succeeds {
+    every x: Int, y: Int {
+      result.covers(x, y) == (not @covers(x, y) and not @has_room_outside(x, y, width, height))
+    }
+  }
+
+  if width < 0 or height < 0 { fail :inverted }
+
+  // There's always room for a cell beyond the bounds.
+  bounds = @bounds() else return Region.empty()
+  var gaps = Region.of(bounds).difference(self)
+  for corner in Corner.all {
+    brush = Brush.sized(width, height, corner)
+    anchors = @anchors_outside(brush, corner.anchors_to_try(brush, bounds))
+    gaps = gaps.difference(anchors.painted(brush, bounds))
+  }
+
+  gaps
+}
+
+// An anchor has to be on the grid. So a brush that hangs over the left of the bounds is held by a
+// right corner, and one that hangs over the top by a bottom corner. Only a strip needs trying for
+// those.
+fn Corner.anchors_to_try(self, brush: Brush, bounds: Rect) -> Rect {
+  var anchors = bounds
+  if @is_right {
+    anchors.right = moved_within(bounds.left, brush.left, bounds.left, bounds.right)
+  }
+
+  if @is_bottom {
+    anchors.bottom = moved_within(bounds.top, brush.up, bounds.top, bounds.bottom)
+  }
+
+  anchors
 }
 
 // The claims above are written in terms of these definitions, which are never compiled.
@@ -74,5 +115,12 @@ pub spec fn Region.avoids(self, window: Window) -> Bool {
 pub spec fn Region.has_room_inside(self, x: Int, y: Int, width: Int, height: Int) -> Bool {
   any window: Window {
     window.is_sized(width, height) and window.has(x, y) and @fills(window)
+  }
+}
+
+// Whether (x, y) is in a rectangle of this size that's wholly clear of the region.
+pub spec fn Region.has_room_outside(self, x: Int, y: Int, width: Int, height: Int) -> Bool {
+  any window: Window {
+    window.is_sized(width, height) and window.has(x, y) and @avoids(window)
   }
 }

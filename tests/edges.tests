@@ -2,8 +2,8 @@
 
 import regions { Rect, Region }
 import ./model {
-  Cells, Patch, Stroke, bounds, canonical_rects, draw_cells, draw_region, grow, narrow_parts,
-  pieces, placement, shrink, speckles,
+  Cells, Patch, Stroke, bounds, canonical_rects, draw_cells, draw_region, grow, narrow_gaps,
+  narrow_parts, pieces, placement, shrink, speckles,
 }
 
 // The limits that README.md gives. They're written out so that they don't come from the package.
@@ -139,4 +139,18 @@ test "a part has no room beyond the grid's edges" (
   (region, cells) = site.draw(speckles(seed))
   expected = canonical_rects(narrow_parts(cells, width, height))
   expect region.narrow_parts(width, height).rects() == expected
+}
+
+// A clear rectangle of this size can hang over both sides of a shape.
+type Clearance = Int where 0 <= it <= side + 2
+
+test "the grid's edge isn't the wall of a gap" (
+  site: Site,
+  seed: u64,
+  width: Clearance,
+  height: Clearance,
+) {
+  (region, cells) = site.draw(speckles(seed))
+  expected = canonical_rects(narrow_gaps(cells, width, height))
+  expect region.narrow_gaps(width, height).rects() == expected
 }

@@ -153,6 +153,13 @@ pub fn narrow_parts(cells: Cells, width: Int, height: Int) -> Cells {
   cells.filter(cell => not has_room(cell, width, height, other => cells.has(other)))
 }
 
+// This knows nothing of the grid, and tries every cell that's close enough to have no room.
+pub fn narrow_gaps(cells: Cells, width: Int, height: Int) -> Cells {
+  grow(cells, width, height)
+    .difference(cells)
+    .filter(cell => not has_room(cell, width, height, other => not cells.has(other)))
+}
+
 // Floods out from each cell that no piece has yet, in reading order.
 pub fn pieces(cells: Cells) -> List<Cells> {
   var found = List<Cells>()
