@@ -73,6 +73,43 @@ fn Corner.anchors_to_try(self, brush: Brush, bounds: Rect) -> Rect {
   anchors
 }
 
+// The region's cells that are within the margins of a cell of a different piece, with square
+// corners as in `grown`. This finds pieces that are too close corner to corner, which `narrow_gaps`
+// can miss.
+pub fn Region.crowded_cells(self, horizontal: Int, vertical: Int) -> Region fails Refusal {
+  claim if horizontal < 0 or vertical < 0 { fails :negative_margin } else { succeeds }
+  claim if succeeds {
+    every x: Int, y: Int {
+      result.covers(x, y) == is_crowded(@pieces(), x, y, horizontal, vertical)
+    }
+  }
+
+  if horizontal < 0 or vertical < 0 { fail :negative_margin }
+  bounds = @bounds() else return Region.empty()
+
+  // A cell is always near its own piece, so it's crowded just if it's near two.
+  @intersection(coats(@pieces(), Brush.centered(horizontal, vertical), bounds).twice)
+}
+
+// The cells that were painted at least once, and at least twice.
+type Coats { once: Region, twice: Region }
+
+// Paints over each piece, and adds up the coats by halves, so that no two pieces are compared.
+fn coats(pieces: [Region], brush: Brush, clip: Rect) -> Coats {
+  decreases pieces.size
+
+  match pieces {
+    [] => Coats { once: Region.empty(), twice: Region.empty() }
+    [piece] => Coats { once: piece.painted(brush, clip), twice: Region.empty() }
+    else => {
+      half = pieces.size / 2
+      (a, b) = (coats(pieces[..half], brush, clip), coats(pieces[half..], brush, clip))
+      twice = a.twice.union(b.twice).union(a.once.intersection(b.once))
+      Coats { once: a.once.union(b.once), twice }
+    }
+  }
+}
+
 // The claims above are written in terms of these definitions, which are never compiled.
 
 // A rectangle whose edges have no limits, so it can reach any distance beyond the grid.
@@ -122,5 +159,14 @@ pub spec fn Region.has_room_inside(self, x: Int, y: Int, width: Int, height: Int
 pub spec fn Region.has_room_outside(self, x: Int, y: Int, width: Int, height: Int) -> Bool {
   any window: Window {
     window.is_sized(width, height) and window.has(x, y) and @avoids(window)
+  }
+}
+
+// Whether one of the pieces has (x, y), and a different one has a cell within these margins of it.
+pub spec fn is_crowded(pieces: [Region], x: Int, y: Int, horizontal: Int, vertical: Int) -> Bool {
+  any own in 0..pieces.size {
+    pieces[own].covers(x, y) and any other in 0..pieces.size {
+      other != own and pieces[other].is_near(x, y, horizontal, vertical)
+    }
   }
 }

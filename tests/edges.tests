@@ -2,8 +2,8 @@
 
 import regions { Rect, Region }
 import ./model {
-  Cells, Patch, Stroke, bounds, canonical_rects, draw_cells, draw_region, grow, narrow_gaps,
-  narrow_parts, pieces, placement, shrink, speckles,
+  Cells, Patch, Stroke, bounds, canonical_rects, crowded_cells, draw_cells, draw_region, grow,
+  narrow_gaps, narrow_parts, pieces, placement, shrink, speckles,
 }
 
 // The limits that README.md gives. They're written out so that they don't come from the package.
@@ -153,4 +153,15 @@ test "the grid's edge isn't the wall of a gap" (
   (region, cells) = site.draw(speckles(seed))
   expected = canonical_rects(narrow_gaps(cells, width, height))
   expect region.narrow_gaps(width, height).rects() == expected
+}
+
+test "crowded cells are found where the margins reach beyond the grid" (
+  site: Site,
+  seed: u64,
+  horizontal: Margin,
+  vertical: Margin,
+) {
+  (region, cells) = site.draw(speckles(seed))
+  expected = canonical_rects(crowded_cells(cells, horizontal, vertical))
+  expect region.crowded_cells(horizontal, vertical).rects() == expected
 }

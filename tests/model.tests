@@ -177,3 +177,12 @@ pub fn pieces(cells: Cells) -> List<Cells> {
 
   found
 }
+
+pub fn crowded_cells(cells: Cells, horizontal: Int, vertical: Int) -> Cells {
+  var crowded = Cells()
+  for piece in pieces(cells) {
+    crowded.add_all(grow(piece, horizontal, vertical).intersection(cells).difference(piece))
+  }
+
+  crowded
+}
