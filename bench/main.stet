@@ -41,6 +41,22 @@ fn time_layout() {
   })
 }
 
+fn time_checks() {
+  layer = Region.of_all(scattered(100_000, 100_000, 1))
+  time("shrink the layout by 3", () => layer.shrunk(3, 3).rect_count())
+  time("split it into pieces", () => layer.pieces().size)
+  time("find its narrow parts at 3 by 3", () => layer.narrow_parts(3, 3).rect_count())
+  time("find its narrow gaps", () => layer.narrow_gaps(3, 3).rect_count())
+  time("find its crowded cells", () => layer.crowded_cells(3, 3).rect_count())
+
+  // These are quadratic, as README.md warns, though their answers are empty.
+  dots = Region.of_all(List.filled_by(10_000, i => Rect.sized(2 * i, 2 * i, 1, 1)))
+  plate = Region.of(Rect(0, -20_000, 20_000, 40_000)).difference(dots)
+  time("tall narrow parts, 10,000 diagonal holes", () => plate.narrow_parts(0, 10_000).rect_count())
+  time("tall narrow gaps, 10,000 diagonal dots", () => dots.narrow_gaps(0, 10_000).rect_count())
+  time("tall crowded cells, 10,000 diagonal dots", () => dots.crowded_cells(0, 10_000).rect_count())
+}
+
 fn time_repainting() {
   changes = scattered(1_000_000, 1000, 4)
   time("50,000 frames of 20 changes", () => {
@@ -76,6 +92,7 @@ fn time_hard_shapes() {
 
 fn main() {
   time_layout()
+  time_checks()
   time_repainting()
   time_hard_shapes()
 }

@@ -211,3 +211,34 @@ test "a comb is found to be one piece cheaply" {
   comb = Region.of_all(each(Direction.all).turn(Texture.stripes.pieces() + [spine]))
   expect cheaply(() => comb.pieces()) == [comb]
 }
+
+// The holes stretch into staggered streaks, and the two slots then eat all of those lines.
+test "shrinking is cheap, whatever it eats away" {
+  slots = [Rect.sized(0, -1, side, 1), Rect.sized(0, side, side, 1)]
+  holes = Region.of_all(each(Texture.all).pieces().map(flipped) + slots)
+  plate = Region.of(Rect(0, -3 * side, side, 4 * side)).difference(holes)
+  expect cheaply(() => plate.shrunk(0, side)).rects()
+    == [Rect(0, -2 * side, side, -1 - side), Rect(0, 2 * side + 1, side, 3 * side)]
+}
+
+// README.md names the shape for which a large height is quadratic. No width should be.
+test "the checks are cheap at a small height, whatever the width" {
+  texture = each(Texture.all)
+  region = Region.of_all(texture.pieces().map(flipped))
+  width = each(side, Int.max_value())
+
+  // Each piece is one line high, and two lines from the next.
+  expect cheaply(() => region.narrow_parts(width, 2)) == region
+  expect cheaply(() => region.narrow_gaps(width, 1)).is_empty()
+  expect cheaply(() => region.crowded_cells(width, 2)) == region
+  expect cheaply(() => region.crowded_cells(width, 1)).is_empty()
+}
+
+test "the checks are cheap on a diagonal, however many pairs of its dots are within reach" {
+  dots = Region.of_all(Texture.diagonal.pieces())
+  plate = Region.of(square).grown(side, side).difference(dots)
+  reach = each(2, n, side)
+  expect cheaply(() => plate.narrow_parts(reach, reach)).is_empty()
+  expect cheaply(() => dots.narrow_gaps(reach, reach)).is_empty()
+  expect cheaply(() => dots.crowded_cells(reach, reach)) == dots
+}

@@ -47,3 +47,16 @@ test "a wide comb is built from shuffled teeth, searched, combined and grown" {
   expect comb.union(comb.moved(1, 0)).rects() == [Rect(0, 0, 2 * n, 9)]
   expect comb.grown(n, 0).rects() == [Rect(-n, 0, 3 * n - 1, 9)]
 }
+
+test "a layer of 100,000 wires is checked, and each violation is one piece" {
+  wires = List.filled_by(100_000, i => Rect.sized(20 * (i % 100), 5 * (i / 100), 18, 2))
+  layer = Region.of_all(wires)
+  expect layer.pieces() == wires.map(wire => Region.of(wire))
+  expect layer.narrow_parts(2, 2).is_empty()
+
+  gaps = layer.narrow_gaps(3, 3).pieces()
+  expect gaps.size == 99_000 and gaps[0].rects() == [Rect(18, 0, 20, 2)]
+
+  crowded = layer.crowded_cells(3, 3).pieces()
+  expect crowded.size == 198_000 and crowded[0].rects() == [Rect(17, 0, 18, 2)]
+}
