@@ -33,6 +33,10 @@ fn Brush.reversed(self) -> Brush { Brush { left: @right, up: @down, right: @left
 
 // What the brush covers within `clip`, as its anchor goes over a rectangle.
 fn Brush.stroke(self, anchors: Rect, clip: Rect) -> Rect {
+  claim every x: Int, y: Int {
+    result.has(x, y) == (clip.has(x, y) and @reaches(anchors, x, y))
+  }
+
   Rect {
     left: moved_within(anchors.left, -@left, clip.left, clip.right),
     top: moved_within(anchors.top, -@up, clip.top, clip.bottom),
@@ -52,14 +56,20 @@ fn moved_within(edge: Coordinate, offset: Int, low: Coordinate, high: Coordinate
 // What the brush covers within `clip`, as its anchor goes over the region.
 fn Region.painted(self, brush: Brush, clip: Rect) -> Region {
   claim every x: Int, y: Int {
-    result.covers(x, y)
-      == (clip.has(x, y) and any anchor_x: Int, anchor_y: Int {
-        @covers(anchor_x, anchor_y) and brush.at(anchor_x, anchor_y).has(x, y)
-      })
+    result.covers(x, y) == (clip.has(x, y) and @paints(brush, x, y))
   }
 
   // Growing by nothing joins up the slivers that the bands cut a tall shape into.
-  Region.of_all(@grown_rects(0, 0).map(anchors => brush.stroke(anchors, clip)))
+  rects = @grown_rects(0, 0)
+  strokes = rects.map(anchors => brush.stroke(anchors, clip))
+  prove every x: Int, y: Int { any_has(rects, x, y) == @covers(x, y) }
+  prove every x: Int, y: Int {
+    any_has(strokes, x, y) == (clip.has(x, y) and @paints(brush, x, y))
+  } by {
+    strokes_paint(self, rects, strokes, brush, clip, x, y)
+  }
+
+  Region.of_all(strokes)
 }
 
 // The anchors within `clip` at which the brush is wholly clear of the region.
@@ -76,6 +86,12 @@ fn Region.anchors_inside(self, brush: Brush) -> Region {
   claim every x: Int, y: Int { result.covers(x, y) == @fills(brush.at(x, y)) }
 
   bounds = @bounds() else return Region.empty()
+  prove every x: Int, y: Int {
+    if @fills(brush.at(x, y)) { brush.at(x, y).lies_within(bounds) }
+  } by {
+    filled_window_is_in_bounds(self, bounds, brush.at(x, y))
+  }
+
   if brush.left >= bounds.width() - brush.right or brush.up >= bounds.height() - brush.down {
     return Region.empty()
   }
@@ -94,4 +110,16 @@ fn Region.anchors_inside(self, brush: Brush) -> Region {
 // The cells that the brush covers when its anchor is at (x, y).
 spec fn Brush.at(self, x: Int, y: Int) -> Window {
   Window { left: x - @left, top: y - @up, right: x + @right + 1, bottom: y + @down + 1 }
+}
+
+spec fn Brush.reaches(self, anchors: Rect, x: Int, y: Int) -> Bool {
+  anchors.left - @left <= x < anchors.right + @right
+    and anchors.top - @up <= y < anchors.bottom + @down
+}
+
+// Whether the brush covers (x, y) when its anchor is at some cell of the region.
+spec fn Region.paints(self, brush: Brush, x: Int, y: Int) -> Bool {
+  any anchor_x: Int, anchor_y: Int {
+    @covers(anchor_x, anchor_y) and brush.at(anchor_x, anchor_y).has(x, y)
+  }
 }

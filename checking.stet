@@ -29,7 +29,14 @@ pub fn Region.narrow_parts(self, width: Int, height: Int) -> Region fails Refusa
   if width < 0 or height < 0 { fail :inverted }
   bounds = @bounds() else return Region.empty()
   brush = Brush.sized(width, height, :top_left)
-  @difference(@anchors_inside(brush).painted(brush, bounds))
+  anchors = @anchors_inside(brush)
+  prove every x: Int, y: Int {
+    anchors.paints(brush, x, y) == @has_room_inside(x, y, width, height)
+  } by {
+    room_inside_is_painted(self, anchors, brush, x, y, width, height)
+  }
+
+  @difference(anchors.painted(brush, bounds))
 }
 
 // The cells outside the region that lie in no rectangle of this size that's wholly clear of it,
@@ -45,13 +52,38 @@ pub fn Region.narrow_gaps(self, width: Int, height: Int) -> Region fails Refusal
 
   if width < 0 or height < 0 { fail :inverted }
 
+  prove every x: Int, y: Int {
+    if @is_empty() { @has_room_outside(x, y, width, height) }
+  } by {
+    corners_find_all_room(self, Rect { left: 0, top: 0, right: 0, bottom: 0 }, x, y, width, height)
+  }
+
   // There's always room for a cell beyond the bounds.
   bounds = @bounds() else return Region.empty()
   var gaps = Region.of(bounds).difference(self)
-  for corner in Corner.all {
+  for at, corner in Corner.all {
+    invariant every x: Int, y: Int {
+      gaps.covers(x, y)
+        == (bounds.has(x, y) and not @covers(x, y) and every done in Corner.all[..at] {
+          not @has_room_by(done, bounds, x, y, width, height)
+        })
+    }
+
     brush = Brush.sized(width, height, corner)
     anchors = @anchors_outside(brush, corner.anchors_to_try(brush, bounds))
+    prove every x: Int, y: Int {
+      anchors.paints(brush, x, y) == @has_room_by(corner, bounds, x, y, width, height)
+    } by {
+      room_outside_is_painted(self, anchors, corner, bounds, x, y, width, height)
+    }
+
     gaps = gaps.difference(anchors.painted(brush, bounds))
+  }
+
+  prove every x: Int, y: Int {
+    gaps.covers(x, y) == (not @covers(x, y) and not @has_room_outside(x, y, width, height))
+  } by {
+    corners_find_all_room(self, bounds, x, y, width, height)
   }
 
   gaps

@@ -5,7 +5,7 @@
 
 pub module
 
-part brushes, checking, pieces, uniting, proofs/area, proofs/regions
+part brushes, checking, pieces, uniting, proofs/area, proofs/checking, proofs/regions
 
 must not panic
 must terminate
@@ -365,6 +365,7 @@ fn Region.grown_rects(self, horizontal: Int, vertical: Int) -> List<Rect> {
     min_coordinate <= span.left - horizontal and span.right + horizontal <= max_coordinate
   }
 
+  claim none_empty(result)
   claim every x: Int, y: Int {
     any_has(result, x, y)
       == any at in 0..@bands.size { @band_reaches(at, x, y, horizontal, vertical) }
@@ -372,6 +373,7 @@ fn Region.grown_rects(self, horizontal: Int, vertical: Int) -> List<Rect> {
 
   var finished = List<Rect>(), above = List<Rect>()
   for count, band in @bands {
+    invariant none_empty(finished) and none_empty(above)
     invariant every x: Int, y: Int {
       (any_has(finished, x, y) or any_has(above, x, y))
         == any at in 0..count { @band_reaches(at, x, y, horizontal, vertical) }
@@ -391,6 +393,10 @@ fn Region.grown_rects(self, horizontal: Int, vertical: Int) -> List<Rect> {
 // Joins each rectangle of `above` to the one in `below` that continues it, or else adds it to
 // `finished`. Both levels go from left to right.
 fn join_levels(above: [Rect], edit below: List<Rect>, edit finished: List<Rect>) {
+  claim if none_empty(above) and none_empty(old below) and none_empty(old finished) {
+    none_empty(below) and none_empty(finished)
+  }
+
   claim every x: Int, y: Int {
     (any_has(finished, x, y) or any_has(below, x, y))
       == (any_has(old finished, x, y) or any_has(old below, x, y) or any_has(above, x, y))
@@ -602,6 +608,10 @@ pub spec fn Region.touches_each_edge(self, rect: Rect) -> Bool {
 // Whether some Rect can have the cell at (x, y).
 pub spec fn is_on_grid(x: Int, y: Int) -> Bool {
   min_coordinate <= x < max_coordinate and min_coordinate <= y < max_coordinate
+}
+
+spec fn none_empty(rects: [Rect]) -> Bool {
+  every rect in rects { not rect.is_empty() }
 }
 
 // No rectangle is empty, and each is either below an earlier one, or level with it and after a gap.

@@ -1,0 +1,200 @@
+// Lemmas about brushes and the checks. None of this is compiled.
+
+part of regions
+
+proof fn strokes_paint(
+  region: Region,
+  rects: [Rect],
+  strokes: [Rect],
+  brush: Brush,
+  clip: Rect,
+  x: Int,
+  y: Int,
+) {
+  require none_empty(rects) and strokes.size == rects.size
+  require every cell_x: Int, cell_y: Int {
+    any_has(rects, cell_x, cell_y) == region.covers(cell_x, cell_y)
+  }
+
+  require every i, rect in rects {
+    strokes[i].has(x, y) == (clip.has(x, y) and brush.reaches(rect, x, y))
+  }
+
+  claim any_has(strokes, x, y) == (clip.has(x, y) and region.paints(brush, x, y))
+
+  // The witness is the rectangle's cell that's nearest to (x, y).
+  if rects.first_where(rect => brush.reaches(rect, x, y)) is some(found) {
+    anchor_x = max(found.left, min(x, found.right - 1))
+    anchor_y = max(found.top, min(y, found.bottom - 1))
+    prove found.has(anchor_x, anchor_y) and any_has(rects, anchor_x, anchor_y)
+    prove region.covers(anchor_x, anchor_y) and brush.at(anchor_x, anchor_y).has(x, y)
+  }
+}
+
+spec fn Window.lies_within(self, rect: Rect) -> Bool {
+  rect.left <= @left and @right <= rect.right and rect.top <= @top and @bottom <= rect.bottom
+}
+
+proof fn filled_window_is_in_bounds(region: Region, bounds: Rect, window: Window) {
+  require region.lies_within(bounds) and window.left < window.right and window.top < window.bottom
+  require region.fills(window)
+  claim window.lies_within(bounds)
+
+  prove region.covers(window.left, window.top)
+    and region.covers(window.right - 1, window.bottom - 1)
+}
+
+proof fn room_inside_is_painted(
+  region: Region,
+  anchors: Region,
+  brush: Brush,
+  x: Int,
+  y: Int,
+  width: Int,
+  height: Int,
+) {
+  require brush.left == 0 and brush.up == 0 and brush.at(0, 0).is_sized(width, height)
+  require every left: Int, top: Int {
+    anchors.covers(left, top) == region.fills(brush.at(left, top))
+  }
+
+  claim anchors.paints(brush, x, y) == region.has_room_inside(x, y, width, height)
+
+  prove every window: Window {
+    if window.is_sized(width, height) and window.has(x, y) and region.fills(window) {
+      anchors.paints(brush, x, y)
+    }
+  } by {
+    prove brush.at(window.left, window.top) == window
+    prove anchors.covers(window.left, window.top)
+  }
+}
+
+// Whether `narrow_gaps` tries a window when it holds the brush by this corner.
+spec fn Corner.tries(self, window: Window, bounds: Rect) -> Bool {
+  holds_end(@is_right, window.left, window.right, bounds.left, bounds.right)
+    and holds_end(@is_bottom, window.top, window.bottom, bounds.top, bounds.bottom)
+}
+
+spec fn holds_end(is_far_end: Bool, from: Int, to: Int, low: Int, high: Int) -> Bool {
+  if is_far_end { from < low < to <= high } else { low <= from < high }
+}
+
+spec fn Region.has_room_by(
+  self,
+  corner: Corner,
+  bounds: Rect,
+  x: Int,
+  y: Int,
+  width: Int,
+  height: Int,
+) -> Bool {
+  any window: Window {
+    window.is_sized(width, height)
+      and window.has(x, y)
+      and @avoids(window)
+      and corner.tries(window, bounds)
+  }
+}
+
+proof fn room_outside_is_painted(
+  region: Region,
+  anchors: Region,
+  corner: Corner,
+  bounds: Rect,
+  x: Int,
+  y: Int,
+  width: Int,
+  height: Int,
+) {
+  require 0 <= width <= Int.max_value() and 0 <= height <= Int.max_value()
+
+  spec brush = Brush.sized(width, height, corner)
+
+  require every anchor_x: Int, anchor_y: Int {
+    anchors.covers(anchor_x, anchor_y)
+      == (corner.anchors_to_try(brush, bounds).has(anchor_x, anchor_y)
+        and region.avoids(brush.at(anchor_x, anchor_y)))
+  }
+
+  claim anchors.paints(brush, x, y) == region.has_room_by(corner, bounds, x, y, width, height)
+
+  prove every window: Window {
+    if window.is_sized(width, height)
+        and window.has(x, y)
+        and region.avoids(window)
+        and corner.tries(window, bounds) {
+      anchors.paints(brush, x, y)
+    }
+  } by {
+    prove brush.at(window.left + brush.left, window.top + brush.up) == window
+    prove anchors.covers(window.left + brush.left, window.top + brush.up)
+  }
+}
+
+proof fn corners_find_all_room(
+  region: Region,
+  bounds: Rect,
+  x: Int,
+  y: Int,
+  width: Int,
+  height: Int,
+) {
+  require region.lies_within(bounds)
+
+  spec is_found = any corner in Corner.all {
+    region.has_room_by(corner, bounds, x, y, width, height)
+  }
+
+  claim region.has_room_outside(x, y, width, height) == (not bounds.has(x, y) or is_found)
+
+  if bounds.has(x, y) {
+    prove every window: Window {
+      if window.is_sized(width, height) and window.has(x, y) and region.avoids(window) { is_found }
+    } by {
+      some_corner_finds_room(region, bounds, window, x, y, width, height)
+    }
+  } else {
+    // The witness stretches away from the bounds.
+    left = if x < bounds.left { x + 1 - max(width, 1) } else { x }
+    top = if y < bounds.top { y + 1 - max(height, 1) } else { y }
+    away = Window.sized(left, top, width, height)
+    prove away.is_sized(width, height) and away.has(x, y) and region.avoids(away)
+  }
+}
+
+spec fn Window.sized(left: Int, top: Int, width: Int, height: Int) -> Window {
+  Window { left, top, right: left + max(width, 1), bottom: top + max(height, 1) }
+}
+
+proof fn some_corner_finds_room(
+  region: Region,
+  bounds: Rect,
+  window: Window,
+  x: Int,
+  y: Int,
+  width: Int,
+  height: Int,
+) {
+  require region.lies_within(bounds) and bounds.has(x, y)
+  require window.is_sized(width, height) and window.has(x, y) and region.avoids(window)
+  claim any corner in Corner.all { region.has_room_by(corner, bounds, x, y, width, height) }
+
+  // A window that hangs over two opposite sides can slide up to one, and cover the same part of the
+  // bounds.
+  left = if window.right > bounds.right { max(window.left, bounds.left) } else { window.left }
+  top = if window.bottom > bounds.bottom { max(window.top, bounds.top) } else { window.top }
+  slid = Window.sized(left, top, width, height)
+  corner: Corner = match (left < bounds.left, top < bounds.top) {
+    (false, false) => :top_left
+    (true, false) => :top_right
+    (false, true) => :bottom_left
+    (true, true) => :bottom_right
+  }
+
+  prove slid.is_sized(width, height)
+    and slid.has(x, y)
+    and region.avoids(slid)
+    and corner.tries(slid, bounds)
+  prove region.has_room_by(corner, bounds, x, y, width, height)
+}
