@@ -43,6 +43,45 @@ pub fn Groups.join(edit self, a: Size, b: Size) {
   @parents[max(first, second)] = min(first, second)
 }
 
+// Which group each number is in, counting the groups from 0 in order of their leaders.
+pub fn Groups.labels(self) -> List<Size> {
+  claim result.size == @size() and counts_up(result)
+  claim every a in 0..@size() {
+    every b in 0..@size() { (result[a] == result[b]) == (@leader(a) == @leader(b)) }
+  }
+
+  var labels = List<Size>(), count = 0
+  for n, parent in @parents {
+    invariant labels.size == n and 0 <= count <= n and counts_up(labels)
+    invariant every label in labels { label < count }
+    invariant every k in 0..count {
+      any i in 0..n { labels[i] == k }
+    }
+
+    invariant every a in 0..n {
+      every b in 0..n { (labels[a] == labels[b]) == (@leader(a) == @leader(b)) }
+    }
+
+    if parent == n {
+      labels.push(count)
+      count += 1
+    } else {
+      labels.push(labels[parent])
+    }
+  }
+
+  labels
+}
+
+// Whether no label appears until all the smaller ones have.
+pub spec fn counts_up(labels: [Size]) -> Bool {
+  every j, label in labels {
+    every smaller in 0..label {
+      any i in 0..j { labels[i] == smaller }
+    }
+  }
+}
+
 pub spec fn Groups.size(self) -> Int { @parents.size }
 
 // The smallest number in n's group.
@@ -53,6 +92,8 @@ spec fn points_back(parents: [Size]) -> Bool {
 }
 
 spec fn root(parents: [Size], n: Int) -> Int {
+  claim result <= n
+
   decreases max(n, 0)
 
   if 0 <= n < parents.size and parents[n] < n { root(parents, parents[n]) } else { n }

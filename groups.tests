@@ -8,6 +8,8 @@ test "each number's leader is the smallest that it was joined to" (joins: List<(
     leaders = leaders.map(leader => if leader == high { low } else { leader })
   }
 
+  firsts = Set.of(leaders).keys()
+  for n, label in groups.labels() { expect firsts[label] == leaders[n] }
   for n, leader in leaders { expect groups.find(n) == leader }
 }
 

@@ -5,12 +5,12 @@
 
 pub module
 
-part brushes, checking, pieces, uniting, proofs/area, proofs/checking, proofs/regions
+part brushes, checking, pieces, uniting, proofs/area, proofs/checking, proofs/pieces, proofs/regions
 
 must not panic
 must terminate
 
-import ./groups { Groups }
+import ./groups { Groups, counts_up }
 import ./rectangle
 import ./rows { Operation, Span }
 
