@@ -117,10 +117,19 @@ pub fn Region.crowded_cells(self, horizontal: Int, vertical: Int) -> Region fail
   }
 
   if horizontal < 0 or vertical < 0 { fail :negative_margin }
+  pieces = @pieces()
   bounds = @bounds() else return Region.empty()
 
   // A cell is always near its own piece, so it's crowded just if it's near two.
-  @intersection(coats(@pieces(), Brush.centered(horizontal, vertical), bounds).twice)
+  brush = Brush.centered(horizontal, vertical)
+  prove every x: Int, y: Int {
+    is_crowded(pieces, x, y, horizontal, vertical)
+      == (@covers(x, y) and two_paint(pieces, brush, x, y))
+  } by {
+    crowded_cells_are_painted_twice(pieces, brush, x, y, horizontal, vertical)
+  }
+
+  @intersection(coats(pieces, brush, bounds).twice)
 }
 
 // The cells that were painted at least once, and at least twice.
@@ -128,6 +137,15 @@ type Coats { once: Region, twice: Region }
 
 // Paints over each piece, and adds up the coats by halves, so that no two pieces are compared.
 fn coats(pieces: [Region], brush: Brush, clip: Rect) -> Coats {
+  claim every x: Int, y: Int {
+    result.once.covers(x, y)
+      == (clip.has(x, y) and any piece in pieces { piece.paints(brush, x, y) })
+  }
+
+  claim every x: Int, y: Int {
+    result.twice.covers(x, y) == (clip.has(x, y) and two_paint(pieces, brush, x, y))
+  }
+
   decreases pieces.size
 
   match pieces {
@@ -200,5 +218,11 @@ pub spec fn is_crowded(pieces: [Region], x: Int, y: Int, horizontal: Int, vertic
     pieces[own].covers(x, y) and any other in 0..pieces.size {
       other != own and pieces[other].is_near(x, y, horizontal, vertical)
     }
+  }
+}
+
+spec fn two_paint(pieces: [Region], brush: Brush, x: Int, y: Int) -> Bool {
+  any j in 0..pieces.size {
+    pieces[j].paints(brush, x, y) and any i in 0..j { pieces[i].paints(brush, x, y) }
   }
 }

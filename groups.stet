@@ -1,6 +1,8 @@
 // Sorts the numbers below some size into groups, which can be joined (a union-find). The one in the
 // package graph panics on a number past 2^32, and this package promises never to panic.
 
+part proofs/groups
+
 // Each number points to a smaller one in its group, except the smallest, which points to itself.
 pub type Groups { parents: List<Size> }
   claim points_back(@parents)
@@ -21,7 +23,16 @@ pub fn Groups.find(edit self, n: Size) -> Size {
 
   var at = n
   while @parents[at] != at {
+    invariant points_back(@parents) and @parents.size == (old @parents).size and at <= n
+    invariant root(old @parents, at) == root(old @parents, n)
+    invariant every other in 0..@parents.size { root(@parents, other) == root(old @parents, other) }
+
+    spec before = @parents
     @parents[at] = @parents[@parents[at]]
+    prove every other in 0..before.size { root(@parents, other) == root(before, other) } by {
+      repointing(before, @parents, at, @parents[at], other)
+    }
+
     at = @parents[at]
   }
 
@@ -40,7 +51,14 @@ pub fn Groups.join(edit self, a: Size, b: Size) {
 
   first = @find(a)
   second = @find(b)
-  @parents[max(first, second)] = min(first, second)
+  (low, high) = (min(first, second), max(first, second))
+  spec before = @parents
+  @parents[high] = low
+  prove every n in 0..before.size {
+    root(@parents, n) == if root(before, n) == high { low } else { root(before, n) }
+  } by {
+    repointing(before, @parents, high, low, n)
+  }
 }
 
 // Which group each number is in, counting the groups from 0 in order of their leaders.
@@ -93,6 +111,7 @@ spec fn points_back(parents: [Size]) -> Bool {
 
 spec fn root(parents: [Size], n: Int) -> Int {
   claim result <= n
+  claim if 0 <= n < parents.size { 0 <= result <= parents[result] }
 
   decreases max(n, 0)
 

@@ -198,3 +198,27 @@ proof fn some_corner_finds_room(
     and corner.tries(slid, bounds)
   prove region.has_room_by(corner, bounds, x, y, width, height)
 }
+
+proof fn crowded_cells_are_painted_twice(
+  pieces: [Region],
+  brush: Brush,
+  x: Int,
+  y: Int,
+  horizontal: Int,
+  vertical: Int,
+) {
+  require brush.left == horizontal
+    and brush.right == horizontal
+    and brush.up == vertical
+    and brush.down == vertical
+  claim is_crowded(pieces, x, y, horizontal, vertical)
+    == ((any piece in pieces { piece.covers(x, y) }) and two_paint(pieces, brush, x, y))
+
+  prove every piece in pieces {
+    piece.paints(brush, x, y) == piece.is_near(x, y, horizontal, vertical)
+  }
+
+  prove every piece in pieces {
+    if piece.covers(x, y) { piece.paints(brush, x, y) }
+  }
+}
