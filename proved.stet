@@ -1,7 +1,8 @@
 // Laws about several calls. This file is only here for its proofs, and users can't import it.
 
 import ./regions {
-  Rect, Region, is_on_grid, max_coordinate, count_pieces, count_rectangle, same_cells_same_region,
+  Rect, Region, Window, are_apart, is_on_grid, max_coordinate, count_pieces, count_rectangle,
+  same_cells_same_region,
 }
 
 pub proof fn same_cells_have_identical_rects(a: Region, b: Region) {
@@ -83,4 +84,50 @@ pub proof fn disjoint_areas_add_up(a: Region, b: Region) {
   claim a.union(b).area() == a.area() + b.area()
 
   count_pieces(a.union(b), a, b, max_coordinate)
+}
+
+// What's been shrunk can always be grown back, and that never spills out of the region.
+pub fn shrink_and_regrow(region: Region, horizontal: Int, vertical: Int) -> Region {
+  claim succeeds == (horizontal >= 0 and vertical >= 0)
+  claim if succeeds {
+    every x: Int, y: Int {
+      if result.covers(x, y) { region.covers(x, y) }
+    }
+  }
+
+  region.shrunk(horizontal, vertical).grown(horizontal, vertical)
+}
+
+// A wire that's large enough is never reported, whatever else is on its layer.
+pub fn check_with_wide_wire(others: Region, wire: Rect) -> Region {
+  claim succeeds and every x: Int, y: Int {
+    if wire.has(x, y) { not result.covers(x, y) }
+  }
+
+  layer = others.union(Region.of(wire))
+  spec window = Window { left: wire.left, top: wire.top, right: wire.right, bottom: wire.bottom }
+  prove if not wire.is_empty() {
+    window.is_sized(wire.width(), wire.height()) and layer.fills(window)
+  }
+
+  layer.narrow_parts(wire.width(), wire.height())
+}
+
+// Two nets that are apart are never taken for one piece, which would hide that they crowd each
+// other.
+pub fn split_two_nets(a: Region, b: Region) -> List<Region> {
+  claim if are_apart(a, b) {
+    every piece in result {
+      piece.intersection(a).is_empty() or piece.intersection(b).is_empty()
+    }
+  }
+
+  pieces = a.union(b).pieces()
+  prove if are_apart(a, b) {
+    every piece in pieces {
+      piece.divides_into(piece.intersection(a), piece.intersection(b))
+    }
+  }
+
+  pieces
 }
