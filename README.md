@@ -1,7 +1,8 @@
 # regions
 A Stet package for sets of grid cells that are made of rectangles, with holes and separate pieces:
 the part of a screen that needs repainting, say, or a layer of a chip. You can unite, intersect,
-subtract, move and grow regions, and test points and rectangles against them.
+subtract, move, grow and shrink regions, and test points and rectangles against them. You can also
+split one into its pieces, and find where it's too thin or too close to itself.
 
 Add it to your program with `stet add PATH/TO/THIS/FOLDER local/regions`, and then:
 
@@ -24,8 +25,47 @@ repaint 30 by 60 at (0, 20)
 true, across
 ```
 
-demo/main.stet draws a moved window and a chip's clearance violations. Build and run it with
-`stet build demo/main.stet -o tmp/demo && tmp/demo`.
+demo/main.stet draws a moved window and a chip's clearance violations, and runs the check below. Build
+and run it with `stet build demo/main.stet -o tmp/demo && tmp/demo`.
+
+## Checking a layer
+Each check gives a region, and the pieces of that region are the places to report.
+
+```stet
+import local/regions { Rect, Region }
+
+fn report(problem: Str, cells: Region) {
+  for place in cells.pieces().filter_map(piece => piece.bounds()) {
+    Console.print("{problem}: ({place.left}, {place.top}) to ({place.right}, {place.bottom})")
+  }
+}
+
+fn main() {
+  layer = Region.of_all([
+    Rect(0, 0, 4, 4),  // a pad
+    Rect(4, 1, 8, 3),  // a thin neck
+    Rect(8, 0, 12, 4),  // the pad at its other end
+    Rect(14, 0, 18, 4),  // a pad that's too close beside that
+    Rect(20, 6, 24, 10),  // and one that's too close to its corner
+  ])
+
+  (width, spacing) = (3, 3)
+  report("too thin", layer.narrow_parts(width, width))
+
+  // Uniting these makes one place of a gap and the crowded cells on each side of it.
+  gaps = layer.narrow_gaps(spacing, spacing)
+  report("too close", gaps.union(layer.crowded_cells(spacing, spacing)))
+}
+```
+```text
+too thin: (4, 1) to (8, 3)
+too close: (11, 0) to (15, 4)
+too close: (17, 3) to (18, 4)
+too close: (20, 6) to (21, 7)
+```
+
+The last two places are the corners that face each other. Only `crowded_cells` finds those, and only
+`narrow_gaps` finds a notch or a hole within one piece, so a check of spacing needs both.
 
 ## Calls
 A rectangle includes its left and top edges, and excludes its right and bottom ones. No call
@@ -38,6 +78,11 @@ changes the regions that it's given.
 | `a.union(b)`, `a.intersection(b)`, `a.difference(b)` | The cells in either, in both, or only in `a` |
 | `a.moved(dx, dy)` | The same shape somewhere else |
 | `a.grown(horizontal, vertical)` | The region and every cell within those margins of it. Corners stay square |
+| `a.shrunk(horizontal, vertical)` | The cells for which every cell within those margins is in the region |
+| `a.narrow_parts(width, height)` | Its cells that lie in no rectangle of that size wholly inside it. Exactly that size passes |
+| `a.narrow_gaps(width, height)` | The cells outside it that lie in no rectangle of that size wholly clear of it, notches and small holes included |
+| `a.pieces()` | A list of its connected pieces, by top line and then by leftmost cell on that line. Cells connect by a side, and never by a corner alone |
+| `a.crowded_cells(horizontal, vertical)` | Its cells that are within those margins of a different piece. Corners are square, as in growing |
 | `a.has(x, y)` | Whether it has that cell |
 | `a.locate(rect)` | `:inside`, `:outside` or `:across`. An empty rectangle is outside |
 | `a.rects()`, `a.rect_count()` | Its disjoint rectangles, from top to bottom and then left to right, or their number |
@@ -48,10 +93,15 @@ Edges run from `min_coordinate` (-2^31) to `max_coordinate` (2^31 - 1). `Rect(�
 `moved` and `grown` take any Int, and fail with a `Refusal`:
 - `:overflow` if an edge would be outside that range
 - `:inverted` for a rectangle with a negative width or height
-- `:negative_margin` for growing by less than 0. The package doesn't offer shrinking.
+- `:negative_margin` for growing by less than 0
 
 Use those calls for numbers from outside. Writing a `Rect { … }` or its fields yourself panics on a
 bad edge.
+
+`shrunk`, `narrow_parts`, `narrow_gaps` and `crowded_cells` take any Int too, and never overflow. They
+refuse a negative margin as `:negative_margin`, and a negative width or height as `:inverted`. A width
+or height of 0 acts as 1, which sets no limit in that direction. Everything beyond the grid is clear
+space, so shrinking eats in from the grid's edge, and that edge isn't the wall of a gap.
 
 ## Speed
 Testing a point takes two binary searches, and locating a rectangle takes one for each band that it
@@ -65,9 +115,23 @@ bench/main.stet measured these on one core, with a layout of 100,000 scattered w
 | Uniting, intersecting or subtracting two of them | 0.25 to 0.4 s |
 | Moving it, and growing it by 10 | 0.04 s, 0.9 s |
 | Testing a point, locating a wire, and intersecting with a wire | 1 µs, 15 µs, 30 µs |
+| Splitting it into its 81,000 pieces, and shrinking it by 3 | 0.7 s, 1.5 s |
+| Finding its narrow parts, narrow gaps or crowded cells at 3 and 3 | 1.5 to 3 s |
+
+On 100,000 wires in neat rows, each of those last five calls takes under 0.1 s.
 
 Crossing stripes give quadratically many rectangles. But building, combining and growing only pay
-for crossings that show in the answer, whatever order the rectangles come in.
+for crossings that show in the answer, whatever order the rectangles come in. So does shrinking, and
+splitting into pieces is never quadratic.
+
+**`narrow_parts`, `narrow_gaps` and `crowded_cells` can be quadratic** in time and memory, even on a
+small region with an empty answer. The shape is **a diagonal of dots, checked with a tall, thin
+rectangle**, or for `narrow_parts`, a diagonal of holes in a plate. Each dot stretches into a streak, and
+each streak's ends cut all the others. 10,000 dots at a width of 0 and a height of 10,000 take 3 to 5 s
+and up to 0.8 GB. The same goes for any shape with many parts side by side, further apart than the
+width or horizontal margin, and many different tops and bottoms within the height or vertical margin,
+such as a comb above a staircase. The work is at most about the number of rectangles times the number
+of bands that the height spans, so a small height is cheap at any width.
 
 ## What's proved
 For every input, unless memory runs out:
@@ -81,6 +145,12 @@ For every input, unless memory runs out:
 - `moved` shifts every cell by the offset. If a move is allowed, so is the move back, and it restores
   the region. (`Int.min_value()` can't be negated, but only an empty region can move that far.)
 - `grown` adds every cell within the margins, and no other.
+- `shrunk`, `narrow_parts`, `narrow_gaps` and `crowded_cells` give just the cells that the table above
+  says, right up to the grid's edges. They're refused exactly when a margin or a size is negative, with
+  the `Refusal` given above.
+- Every cell of a region is in exactly one of its `pieces`, and no other cell is in any. No two pieces
+  share a side, and they come in the order given above. Each is not empty, and is connected: it can't
+  be divided into two parts that share no side.
 - A rectangle, a move or a growth is refused exactly when an edge wouldn't fit, or a size or a margin
   is negative. Which `Refusal` it gets is proved too, even when there are two reasons.
 - No call panics or runs forever.
@@ -90,8 +160,8 @@ Where the proofs stop:
 - The refusals' messages are only tested. So is that `min_coordinate` and `max_coordinate` have the
   values given above, since the claims use them by name.
 - No limit on time or memory is proved. It's only tested that large shapes with small answers stay
-  cheap: ladders and combs in tests/large.tests, and hidden crossings in tests/cost.tests. The times
-  and sizes under Speed are only measured.
+  cheap: ladders, combs and a layer of wires in tests/large.tests, and hidden crossings and many pieces
+  in tests/cost.tests. The times and sizes under Speed are only measured.
 
 The tests also compare the operations with a plain set of cells (tests/model.tests), on generated
 shapes near the origin and against the grid's edges. Combining, searching and measuring are compared

@@ -1,5 +1,5 @@
-// Two uses of the package: finding what to repaint when a window moves, and checking that a chip's
-// wires keep their distance.
+// Three uses of the package: finding what to repaint when a window moves, checking that two of a
+// chip's nets keep their distance, and checking a whole layer, as in README.md.
 
 import regions { Rect, Region }
 
@@ -46,8 +46,34 @@ fn check_clearance() {
   for rect in too_close.rects() { Console.print("violation of {describe(rect)}") }
 }
 
+fn report(problem: Str, cells: Region) {
+  for place in cells.pieces().filter_map(piece => piece.bounds()) {
+    Console.print("{problem}: ({place.left}, {place.top}) to ({place.right}, {place.bottom})")
+  }
+}
+
+fn check_layer() {
+  layer = Region.of_all([
+    Rect(0, 0, 4, 4),     // a pad
+    Rect(4, 1, 8, 3),     // a thin neck
+    Rect(8, 0, 12, 4),    // the pad at its other end
+    Rect(14, 0, 18, 4),   // a pad that's too close beside that
+    Rect(20, 6, 24, 10),  // and one that's too close to its corner
+  ])
+
+  (width, spacing) = (3, 3)
+  report("too thin", layer.narrow_parts(width, width))
+
+  // Uniting these makes one place of a gap and the crowded cells on each side of it.
+  gaps = layer.narrow_gaps(spacing, spacing)
+  report("too close", gaps.union(layer.crowded_cells(spacing, spacing)))
+}
+
 fn main() {
   drag_window()
   Console.print("")
   check_clearance()
+  Console.print("")
+  Console.print("A layer's metal has to be 3 cells wide, and 3 cells apart, but isn't:")
+  check_layer()
 }

@@ -28,5 +28,11 @@ test "the demo shows what to repaint, and which wires are too close" {
     violation of 2 by 1 at (17, 3)
     violation of 6 by 1 at (7, 5)
 
+    A layer's metal has to be 3 cells wide, and 3 cells apart, but isn't:
+    too thin: (4, 1) to (8, 3)
+    too close: (11, 0) to (15, 4)
+    too close: (17, 3) to (18, 4)
+    too close: (20, 6) to (21, 7)
+
     """
 }
