@@ -62,7 +62,6 @@ fn Region.painted(self, brush: Brush, clip: Rect) -> Region {
   // Growing by nothing joins up the slivers that the bands cut a tall shape into.
   rects = @grown_rects(0, 0)
   strokes = rects.map(anchors => brush.stroke(anchors, clip))
-  prove every x: Int, y: Int { any_has(rects, x, y) == @covers(x, y) }
   prove every x: Int, y: Int {
     any_has(strokes, x, y) == (clip.has(x, y) and @paints(brush, x, y))
   } by {

@@ -52,13 +52,13 @@ pub fn Region.narrow_gaps(self, width: Int, height: Int) -> Region fails Refusal
 
   if width < 0 or height < 0 { fail :inverted }
 
+  // There's always room for a cell beyond the bounds, and for any cell if the region is empty.
   prove every x: Int, y: Int {
     if @is_empty() { @has_room_outside(x, y, width, height) }
   } by {
     corners_find_all_room(self, Rect { left: 0, top: 0, right: 0, bottom: 0 }, x, y, width, height)
   }
 
-  // There's always room for a cell beyond the bounds.
   bounds = @bounds() else return Region.empty()
   var gaps = Region.of(bounds).difference(self)
   for at, corner in Corner.all {
@@ -135,7 +135,7 @@ pub fn Region.crowded_cells(self, horizontal: Int, vertical: Int) -> Region fail
 // The cells that were painted at least once, and at least twice.
 type Coats { once: Region, twice: Region }
 
-// Paints over each piece, and adds up the coats by halves, so that no two pieces are compared.
+// Paints over each piece, and adds up the coats by halves, rather than trying every pair.
 fn coats(pieces: [Region], brush: Brush, clip: Rect) -> Coats {
   claim every x: Int, y: Int {
     result.once.covers(x, y)

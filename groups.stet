@@ -23,10 +23,6 @@ pub fn Groups.find(edit self, n: Size) -> Size {
 
   var at = n
   while @parents[at] != at {
-    invariant points_back(@parents) and @parents.size == (old @parents).size and at <= n
-    invariant root(old @parents, at) == root(old @parents, n)
-    invariant every other in 0..@parents.size { root(@parents, other) == root(old @parents, other) }
-
     spec before = @parents
     @parents[at] = @parents[@parents[at]]
     prove every other in 0..before.size { root(@parents, other) == root(before, other) } by {
@@ -56,8 +52,6 @@ pub fn Groups.join(edit self, a: Size, b: Size) {
   @parents[high] = low
   prove every n in 0..before.size {
     root(@parents, n) == if root(before, n) == high { low } else { root(before, n) }
-  } by {
-    repointing(before, @parents, high, low, n)
   }
 }
 
@@ -74,10 +68,6 @@ pub fn Groups.labels(self) -> List<Size> {
     invariant every label in labels { label < count }
     invariant every k in 0..count {
       any i in 0..n { labels[i] == k }
-    }
-
-    invariant every a in 0..n {
-      every b in 0..n { (labels[a] == labels[b]) == (@leader(a) == @leader(b)) }
     }
 
     if parent == n {

@@ -19,6 +19,8 @@ pub fn Region.pieces(self) -> List<Region> {
   rects = @rects()
   labels = connect(rects).labels()
   pieces = gather(rects, labels).map(group => Region.of_all(group))
+
+  // The rectangles are rightly grouped, and the lemmas carry that over to the cells.
   prove is_split(rects, labels, pieces)
   prove every k in 0..pieces.size { not pieces[k].is_empty() and pieces[k].is_connected() } by {
     piece_is_connected(rects, labels, pieces, k)
@@ -57,7 +59,7 @@ fn connect(rects: [Rect]) -> Groups {
 
   var groups = Groups(rects.size), upper = 0, lower = 0
   while upper < rects.size and lower < rects.size {
-    invariant groups.size() == rects.size and 0 <= upper and 0 <= lower
+    // The sides that have been passed are joined to all that they touch.
     invariant every i in 0..rects.size {
       every j in 0..rects.size {
         if (i < upper or j < lower) and rests_on(rects[i], rects[j]) {
@@ -66,11 +68,11 @@ fn connect(rects: [Rect]) -> Groups {
       }
     }
 
+    // Nothing is joined that isn't connected.
     invariant every i in 0..rects.size { are_linked(rects, i, groups.leader(i)) }
     decreases 2 * rects.size - upper - lower
 
     (above, below) = (rects[upper], rects[lower])
-    proof first_side_to_end_is_done(rects, upper, lower)
     if rests_on(above, below) { groups.join(upper, lower) }
     if (above.bottom, above.right) <= (below.top, below.right) { upper += 1 } else { lower += 1 }
   }
@@ -98,17 +100,6 @@ fn gather(rects: [Rect], labels: [Size]) -> List<List<Rect>> {
 
   var gathered = List<List<Rect>>()
   for at, rect in rects {
-    invariant every i in 0..at { labels[i] < gathered.size }
-    invariant every k in 0..gathered.size {
-      any label in labels { label == k }
-    }
-
-    invariant every k, group in gathered {
-      every x: Int, y: Int {
-        any_has(group, x, y) == label_has(rects, labels, at, k, x, y)
-      }
-    }
-
     if labels[at] == gathered.size { gathered.push([]) }
     gathered[labels[at]].push(rect)
   }

@@ -373,7 +373,6 @@ fn Region.grown_rects(self, horizontal: Int, vertical: Int) -> List<Rect> {
 
   var finished = List<Rect>(), above = List<Rect>()
   for count, band in @bands {
-    invariant none_empty(finished) and none_empty(above)
     invariant every x: Int, y: Int {
       (any_has(finished, x, y) or any_has(above, x, y))
         == any at in 0..count { @band_reaches(at, x, y, horizontal, vertical) }

@@ -66,7 +66,6 @@ proof fn room_inside_is_painted(
     }
   } by {
     prove brush.at(window.left, window.top) == window
-    prove anchors.covers(window.left, window.top)
   }
 }
 
@@ -128,7 +127,6 @@ proof fn room_outside_is_painted(
     }
   } by {
     prove brush.at(window.left + brush.left, window.top + brush.up) == window
-    prove anchors.covers(window.left + brush.left, window.top + brush.up)
   }
 }
 
@@ -196,7 +194,6 @@ proof fn some_corner_finds_room(
     and slid.has(x, y)
     and region.avoids(slid)
     and corner.tries(slid, bounds)
-  prove region.has_room_by(corner, bounds, x, y, width, height)
 }
 
 proof fn crowded_cells_are_painted_twice(
@@ -216,9 +213,5 @@ proof fn crowded_cells_are_painted_twice(
 
   prove every piece in pieces {
     piece.paints(brush, x, y) == piece.is_near(x, y, horizontal, vertical)
-  }
-
-  prove every piece in pieces {
-    if piece.covers(x, y) { piece.paints(brush, x, y) }
   }
 }

@@ -2,20 +2,6 @@
 
 part of regions
 
-// Of a bottom side and a top side, the one that ends first can't meet any that come after the
-// other.
-proof fn first_side_to_end_is_done(rects: [Rect], upper: Int, lower: Int) {
-  require is_banded(rects) and 0 <= upper < rects.size and 0 <= lower < rects.size
-
-  spec above = rects[upper]
-  spec below = rects[lower]
-  claim if (above.bottom, above.right) <= (below.top, below.right) {
-    every j in lower + 1..rects.size { not rests_on(above, rects[j]) }
-  } else {
-    every i in upper + 1..rects.size { not rests_on(rects[i], below) }
-  }
-}
-
 // What `pieces` knows of its answer, in terms of rectangles. The lemmas below carry that to cells.
 spec fn is_split(rects: [Rect], labels: [Size], pieces: [Region]) -> Bool {
   is_banded(rects)
@@ -69,10 +55,6 @@ proof fn pieces_are_in_order(rects: [Rect], labels: [Size], pieces: [Region], i:
 proof fn piece_is_connected(rects: [Rect], labels: [Size], pieces: [Region], k: Int) {
   require is_split(rects, labels, pieces) and 0 <= k < pieces.size
   claim not pieces[k].is_empty() and pieces[k].is_connected()
-
-  if labels.find_where(label => label == k) is some(first) {
-    prove pieces[k].covers(rects[first].left, rects[first].top)
-  }
 
   prove every a: Region, b: Region {
     if pieces[k].divides_into(a, b) { a.is_empty() or b.is_empty() }
