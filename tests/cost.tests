@@ -7,7 +7,7 @@ import tasks
 
 const n = 20_000
 
-// Both limits are at least four times what any call here needs, and well below what n * n would. A
+// Both limits are at least twice what any call here needs, and well below what n * n would. A
 // test counts CPU time in steps, so a slow machine makes no difference.
 fn cheaply<T: Copy + Owned, E: Copy>(work: concurrent fn() -> T fails E) -> T {
   tasks.isolated(limits: tasks.Limits { cpu: :total(4s), memory: 128 << 20 }, work)
