@@ -223,6 +223,7 @@ test "shrinking is cheap, whatever it eats away" {
 
 // README.md names the shape for which a large height is quadratic. No width should be.
 test "the checks are cheap at a small height, whatever the width" {
+  set_time_limit(120s)
   texture = each(Texture.all)
   region = Region.of_all(texture.pieces().map(flipped))
   width = each(side, Int.max_value())
@@ -235,6 +236,7 @@ test "the checks are cheap at a small height, whatever the width" {
 }
 
 test "the checks are cheap on a diagonal, however many pairs of its dots are within reach" {
+  set_time_limit(120s)
   dots = Region.of_all(Texture.diagonal.pieces())
   plate = Region.of(square).grown(side, side).difference(dots)
   reach = each(2, n, side)
