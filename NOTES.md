@@ -21,10 +21,18 @@ None.
    and not empty, and no two share a side.
 10. Splitting into pieces is never quadratic in time or memory. If shrinking or a check can be, on a
     small region with a small answer, README.md names the shape.
+11. Rounding out keeps every cell of my region.
+12. What's rounded out is made of whole tiles, and each of them has a cell of my region. So rounding it
+    out again to the same size changes nothing.
+13. The work of rounding out follows the number of rectangles, never the number of tiles.
 
 ## Other rules
 - The grid's last column and line are at `max_coordinate - 1`, since a high edge has to fit too.
-- An empty region has no edges to overflow, so it can be moved or grown by any amount. A negative
-  margin is still refused.
+- An empty region has no edges to overflow, so it can be moved or grown by any amount, and rounded out
+  to any size. A negative margin or size is still refused.
 - A rectangle that's both inverted and out of range is refused as inverted.
 - A negative margin is refused as negative, even if the other margin would overflow.
+- Rounding out is refused as an overflow if a tile that has one of my cells reaches beyond the grid,
+  since clipping it would break rules 6 and 12. At 16 by 16, that's a cell in the grid's last 15
+  columns or lines.
+- A negative tile size is refused as inverted, even if the other size would overflow.
