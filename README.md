@@ -2,7 +2,8 @@
 A Stet package for sets of grid cells that are made of rectangles, with holes and separate pieces:
 the part of a screen that needs repainting, say, or a layer of a chip. You can unite, intersect,
 subtract, move, grow and shrink regions, and test points and rectangles against them. You can also
-split one into its pieces, and find where it's too thin or too close to itself.
+round one out to whole tiles, split it into its pieces, and find where it's too thin or too close to
+itself.
 
 Add it to your program with `stet add PATH/TO/THIS/FOLDER local/regions`, and then:
 
@@ -79,6 +80,7 @@ changes the regions that it's given.
 | `a.moved(dx, dy)` | The same shape somewhere else |
 | `a.grown(horizontal, vertical)` | The region and every cell within those margins of it. Corners stay square |
 | `a.shrunk(horizontal, vertical)` | The cells for which every cell within those margins is in the region |
+| `a.rounded_out(width, height)` | Every tile of that size that has at least one of its cells. Tiles' edges are the multiples of the width and of the height, negative ones included |
 | `a.narrow_parts(width, height)` | Its cells that lie in no rectangle of that size wholly inside it. Exactly that size passes |
 | `a.narrow_gaps(width, height)` | The cells outside it that lie in no rectangle of that size wholly clear of it, notches and small holes included |
 | `a.pieces()` | A list of its connected pieces, by top line and then by leftmost cell on that line. Cells connect by a side, and never by a corner alone |
@@ -90,13 +92,16 @@ changes the regions that it's given.
 | `a == b` | Whether they have the same cells |
 
 Edges run from `min_coordinate` (-2^31) to `max_coordinate` (2^31 - 1). `Rect(…)`, `Rect.sized`,
-`moved` and `grown` take any Int, and fail with a `Refusal`:
+`moved`, `grown` and `rounded_out` take any Int, and fail with a `Refusal`:
 - `:overflow` if an edge would be outside that range
-- `:inverted` for a rectangle with a negative width or height
+- `:inverted` for a rectangle or a tile with a negative width or height
 - `:negative_margin` for growing by less than 0
 
 Use those calls for numbers from outside. Writing a `Rect { … }` or its fields yourself panics on a
 bad edge.
+
+A tile's width or height of 0 acts as 1, which leaves that direction as it is. A tile is never clipped,
+so at 16 by 16, a region with a cell in the grid's last 15 columns or lines is refused as `:overflow`.
 
 `shrunk`, `narrow_parts`, `narrow_gaps` and `crowded_cells` take any Int too, and never overflow. They
 refuse a negative margin as `:negative_margin`, and a negative width or height as `:inverted`. A width

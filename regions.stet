@@ -5,7 +5,15 @@
 
 pub module
 
-part brushes, checking, pieces, uniting, proofs/area, proofs/checking, proofs/pieces, proofs/regions
+part brushes
+part checking
+part pieces
+part tiles
+part uniting
+part proofs/area
+part proofs/checking
+part proofs/pieces
+part proofs/regions
 
 must not panic
 must terminate

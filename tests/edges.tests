@@ -2,8 +2,8 @@
 
 import regions { Rect, Region }
 import ./model {
-  Cells, Patch, Stroke, bounds, canonical_rects, crowded_cells, draw_cells, draw_region, grow,
-  narrow_gaps, narrow_parts, pieces, placement, shrink, speckles,
+  Cells, Length, Patch, Stroke, bounds, canonical_rects, crowded_cells, draw_cells, draw_region,
+  grow, narrow_gaps, narrow_parts, pieces, placement, round_out, shrink, speckles,
 }
 
 // The limits that README.md gives. They're written out so that they don't come from the package.
@@ -164,4 +164,19 @@ test "crowded cells are found where the margins reach beyond the grid" (
   (region, cells) = site.draw(speckles(seed))
   expected = canonical_rects(crowded_cells(cells, horizontal, vertical))
   expect region.crowded_cells(horizontal, vertical).rects() == expected
+}
+
+test "rounding out at the edges is refused just when a tile would leave the grid" (
+  site: Site,
+  strokes: List<Stroke>,
+  width: Length,
+  height: Length,
+) {
+  (region, cells) = site.draw(strokes)
+  expected = round_out(cells, width, height)
+  if fits(expected) {
+    expect region.rounded_out(width, height).rects() == canonical_rects(expected)
+  } else {
+    expect region.rounded_out(width, height) fails :overflow
+  }
 }

@@ -186,3 +186,24 @@ pub fn crowded_cells(cells: Cells, horizontal: Int, vertical: Int) -> Cells {
 
   crowded
 }
+
+// Steps back from a column or a line to the multiple of the size at which its tile starts.
+fn tile_start(position: Int, size: Int) -> Int {
+  var start = position
+  while start % size != 0 { start -= 1 }
+  start
+}
+
+// This knows nothing of the grid, and adds the whole tile of each cell.
+pub fn round_out(cells: Cells, width: Int, height: Int) -> Cells {
+  (columns, lines) = (max(width, 1), max(height, 1))
+  var rounded = Cells()
+  for (x, y) in cells {
+    (left, top) = (tile_start(x, columns), tile_start(y, lines))
+    for dy in 0..lines {
+      for dx in 0..columns { rounded.add((left + dx, top + dy)) }
+    }
+  }
+
+  rounded
+}
