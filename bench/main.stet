@@ -32,6 +32,9 @@ fn time_layout() {
   time("move", () => a.moved(5, 7).rect_count())
   time("grow by 10", () => a.grown(10, 10).rect_count())
   time("grow by 10,000 lines", () => a.grown(0, 10_000).rect_count())
+  time("round out to 16 by 16", () => a.rounded_out(16, 16).rect_count())
+  time("round out to 2 by 2", () => a.rounded_out(2, 2).rect_count())
+  time("round out to 1 by 10,000", () => a.rounded_out(1, 10_000).rect_count())
 
   probes = scattered(1_000_000, 100_000, 3)
   time("test 1,000,000 points", () => probes.count(probe => a.has(probe.left, probe.top)))
