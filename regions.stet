@@ -14,6 +14,7 @@ part proofs/area
 part proofs/checking
 part proofs/pieces
 part proofs/regions
+part proofs/tiles
 
 must not panic
 must terminate
