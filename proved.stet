@@ -2,7 +2,7 @@
 
 import ./regions {
   Rect, Region, Window, are_apart, is_on_grid, max_coordinate, count_pieces, count_rectangle,
-  same_cells_same_region,
+  cells_share_their_tile, same_cells_same_region, tile_starts_at_multiple,
 }
 
 pub proof fn same_cells_have_identical_rects(a: Region, b: Region) {
@@ -130,4 +130,61 @@ pub fn split_two_nets(a: Region, b: Region) -> List<Region> {
   }
 
   pieces
+}
+
+// Rounding out never loses a cell, which would leave stale pixels on the screen.
+pub fn round_out_damage(damage: Region, width: Int, height: Int) -> Region {
+  claim if succeeds {
+    every x: Int, y: Int {
+      if damage.covers(x, y) { result.covers(x, y) }
+    }
+  }
+
+  damage.rounded_out(width, height)
+}
+
+// No tile is sent in part, or for nothing. This finds a tile by its number, with no need to trust
+// how the claims on `rounded_out` divide.
+pub fn round_out_tile(damage: Region, width: Int, height: Int, column: Int, row: Int) -> Region {
+  spec columns = max(width, 1)
+  spec lines = max(height, 1)
+  spec tile = Window {
+    left: column * columns,
+    top: row * lines,
+    right: (column + 1) * columns,
+    bottom: (row + 1) * lines,
+  }
+
+  claim if succeeds {
+    if damage.avoids(tile) { result.avoids(tile) } else { result.fills(tile) }
+  }
+
+  prove every x: Int, y: Int {
+    if tile.has(x, y) { Window.tile_at(x, y, width, height) == tile }
+  } by {
+    tile_starts_at_multiple(x, column, columns)
+    tile_starts_at_multiple(y, row, lines)
+  }
+
+  damage.rounded_out(width, height)
+}
+
+// What's been rounded out can always be rounded out again to the same size, and that changes
+// nothing.
+pub fn round_out_twice(region: Region, width: Int, height: Int) -> Bool {
+  claim succeeds and result
+
+  once = region.rounded_out(width, height) catch _ { return true }
+  prove every x: Int, y: Int {
+    if once.covers(x, y) { Window.tile_at(x, y, width, height).fits_grid() }
+  } by {
+    cells_share_their_tile(x, y, width, height)
+  }
+
+  twice = once.rounded_out(width, height)
+  prove every x: Int, y: Int { twice.covers(x, y) == once.covers(x, y) } by {
+    cells_share_their_tile(x, y, width, height)
+  }
+
+  are_equal(twice, once)
 }

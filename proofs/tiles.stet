@@ -91,3 +91,19 @@ proof fn blocks_have_the_tiles(
 spec fn Window.overlaps(self, rect: Rect) -> Bool {
   rect.left < @right and @left < rect.right and rect.top < @bottom and @top < rect.bottom
 }
+
+pub proof fn tile_starts_at_multiple(position: Int, number: Int, size: Int) {
+  require size > 0 and number * size <= position < (number + 1) * size
+  claim tile_start(position, size) == number * size
+}
+
+pub proof fn cells_share_their_tile(x: Int, y: Int, width: Int, height: Int) {
+  spec tile = Window.tile_at(x, y, width, height)
+  claim tile.has(x, y)
+  claim every cell_x: Int, cell_y: Int {
+    if tile.has(cell_x, cell_y) { Window.tile_at(cell_x, cell_y, width, height) == tile }
+  } by {
+    tiles_are_same_or_apart(x, cell_x, max(width, 1))
+    tiles_are_same_or_apart(y, cell_y, max(height, 1))
+  }
+}
