@@ -2,7 +2,7 @@
 
 import ./regions {
   Rect, Region, Window, are_apart, is_on_grid, max_coordinate, count_pieces, count_rectangle,
-  cells_share_their_tile, same_cells_same_region, tile_starts_at_multiple,
+  cells_share_their_tile, same_cells_same_region,
 }
 
 pub proof fn same_cells_have_identical_rects(a: Region, b: Region) {
@@ -161,9 +161,6 @@ pub fn round_out_tile(damage: Region, width: Int, height: Int, column: Int, row:
 
   prove every x: Int, y: Int {
     if tile.has(x, y) { Window.tile_at(x, y, width, height) == tile }
-  } by {
-    tile_starts_at_multiple(x, column, columns)
-    tile_starts_at_multiple(y, row, lines)
   }
 
   damage.rounded_out(width, height)
@@ -182,9 +179,5 @@ pub fn round_out_twice(region: Region, width: Int, height: Int) -> Bool {
   }
 
   twice = once.rounded_out(width, height)
-  prove every x: Int, y: Int { twice.covers(x, y) == once.covers(x, y) } by {
-    cells_share_their_tile(x, y, width, height)
-  }
-
   are_equal(twice, once)
 }

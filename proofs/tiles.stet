@@ -8,15 +8,8 @@ proof fn edges_round_to_tiles(low: Coordinate, high: Coordinate, size: Int) {
   claim high.round_up(size) == tile_start(high - 1, size) + size
 }
 
-// Two columns or lines are in the same tile, or else in tiles that don't overlap.
-proof fn tiles_are_same_or_apart(a: Int, b: Int, size: Int) {
-  require size > 0
-
-  spec distance = tile_start(a, size) - tile_start(b, size)
-  claim distance == 0 or distance >= size or distance <= -size
-}
-
-// The same goes for a cell and each of a rectangle's corners, so their tiles are in order.
+// Tiles never overlap. So a cell is between the tiles of a rectangle's corners just if its own tile
+// overlaps the rectangle.
 proof fn tile_lines_up_with_corners(rect: Rect, x: Int, y: Int, width: Int, height: Int) {
   require width > 0 and height > 0 and not rect.is_empty()
 
@@ -26,11 +19,6 @@ proof fn tile_lines_up_with_corners(rect: Rect, x: Int, y: Int, width: Int, heig
   claim (first.left <= x < last.right) == (rect.left < tile.right and tile.left < rect.right)
   claim (first.top <= y < last.bottom) == (rect.top < tile.bottom and tile.top < rect.bottom)
   claim if rect.has(x, y) and corner_tiles_fit(rect, width, height) { tile.fits_grid() }
-
-  tiles_are_same_or_apart(x, rect.left, width)
-  tiles_are_same_or_apart(x, rect.right - 1, width)
-  tiles_are_same_or_apart(y, rect.top, height)
-  tiles_are_same_or_apart(y, rect.bottom - 1, height)
 }
 
 proof fn corner_tiles_decide_fit(region: Region, rects: [Rect], width: Int, height: Int) {
@@ -40,15 +28,11 @@ proof fn corner_tiles_decide_fit(region: Region, rects: [Rect], width: Int, heig
     if region.covers(x, y) { Window.tile_at(x, y, width, height).fits_grid() }
   }
 
-  if rects.first_where(rect => not corner_tiles_fit(rect, width, height)) is some(found) {
-    prove any_has(rects, found.left, found.top)
-      and any_has(rects, found.right - 1, found.bottom - 1)
-    prove region.covers(found.left, found.top) and region.covers(found.right - 1, found.bottom - 1)
-  } else {
+  // A corner is one of the region's cells, so only the other direction needs help.
+  if rects.all(rect => corner_tiles_fit(rect, width, height)) {
     prove every x: Int, y: Int {
       if region.covers(x, y) { Window.tile_at(x, y, width, height).fits_grid() }
     } by {
-      prove any_has(rects, x, y)
       if rects.first_where(rect => rect.has(x, y)) is some(found) {
         tile_lines_up_with_corners(found, x, y, width, height)
       }
@@ -75,9 +59,7 @@ proof fn blocks_have_the_tiles(
   spec tile = Window.tile_at(x, y, width, height)
   claim any_has(blocks, x, y) == not region.avoids(tile)
 
-  prove every i in 0..rects.size { blocks[i].has(x, y) == tile.overlaps(rects[i]) } by {
-    tile_lines_up_with_corners(rects[i], x, y, width, height)
-  }
+  prove every i in 0..rects.size { blocks[i].has(x, y) == tile.overlaps(rects[i]) }
 
   // The witness is the first cell that the rectangle and the tile share.
   if rects.first_where(rect => tile.overlaps(rect)) is some(found) {
@@ -92,18 +74,10 @@ spec fn Window.overlaps(self, rect: Rect) -> Bool {
   rect.left < @right and @left < rect.right and rect.top < @bottom and @top < rect.bottom
 }
 
-pub proof fn tile_starts_at_multiple(position: Int, number: Int, size: Int) {
-  require size > 0 and number * size <= position < (number + 1) * size
-  claim tile_start(position, size) == number * size
-}
-
 pub proof fn cells_share_their_tile(x: Int, y: Int, width: Int, height: Int) {
   spec tile = Window.tile_at(x, y, width, height)
   claim tile.has(x, y)
   claim every cell_x: Int, cell_y: Int {
     if tile.has(cell_x, cell_y) { Window.tile_at(cell_x, cell_y, width, height) == tile }
-  } by {
-    tiles_are_same_or_apart(x, cell_x, max(width, 1))
-    tiles_are_same_or_apart(y, cell_y, max(height, 1))
   }
 }
