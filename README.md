@@ -119,6 +119,7 @@ bench/main.stet measured these on one core, with a layout of 100,000 scattered w
 | Building the layout | 0.7 s |
 | Uniting, intersecting or subtracting two of them | 0.25 to 0.4 s |
 | Moving it, and growing it by 10 | 0.04 s, 0.9 s |
+| Rounding it out to 16 by 16, and to 2 by 2 | 0.7 s, 0.9 s |
 | Testing a point, locating a wire, and intersecting with a wire | 1 µs, 15 µs, 30 µs |
 | Splitting it into its 81,000 pieces, and shrinking it by 3 | 0.7 s, 1.5 s |
 | Finding its narrow parts, narrow gaps or crowded cells at 3 and 3 | 1.5 to 3 s |
@@ -127,7 +128,8 @@ On 100,000 wires in neat rows, each of those last five calls takes under 0.1 s.
 
 Crossing stripes give quadratically many rectangles. But building, combining and growing only pay
 for crossings that show in the answer, whatever order the rectangles come in. So does shrinking, and
-splitting into pieces is never quadratic.
+splitting into pieces is never quadratic. Rounding out costs about as much as building a region from
+the same number of rectangles, however many tiles they cover.
 
 **`narrow_parts`, `narrow_gaps` and `crowded_cells` can be quadratic** in time and memory, even on a
 small region with an empty answer. The shape is **a diagonal of dots, checked with a tall, thin
@@ -150,6 +152,9 @@ For every input, unless memory runs out:
 - `moved` shifts every cell by the offset. If a move is allowed, so is the move back, and it restores
   the region. (`Int.min_value()` can't be negated, but only an empty region can move that far.)
 - `grown` adds every cell within the margins, and no other.
+- `rounded_out` keeps every cell, and gives just the whole tiles that have one. Rounding its answer
+  out again to the same size is never refused, and changes nothing. It's refused as `:inverted` exactly
+  when a size is negative, and otherwise as `:overflow` exactly when one of those tiles leaves the grid.
 - `shrunk`, `narrow_parts`, `narrow_gaps` and `crowded_cells` give just the cells that the table above
   says, right up to the grid's edges. They're refused exactly when a margin or a size is negative, with
   the `Refusal` given above.
@@ -165,8 +170,8 @@ Where the proofs stop:
 - The refusals' messages are only tested. So is that `min_coordinate` and `max_coordinate` have the
   values given above, since the claims use them by name.
 - No limit on time or memory is proved. It's only tested that large shapes with small answers stay
-  cheap: ladders, combs and a layer of wires in tests/large.tests, and hidden crossings and many pieces
-  in tests/cost.tests. The times and sizes under Speed are only measured.
+  cheap: ladders, combs and a layer of wires in tests/large.tests, and hidden crossings, many pieces
+  and many tiles in tests/cost.tests. The times and sizes under Speed are only measured.
 
 The tests also compare the operations with a plain set of cells (tests/model.tests), on generated
 shapes near the origin and against the grid's edges. Combining, searching and measuring are compared
