@@ -68,6 +68,9 @@ too close: (20, 6) to (21, 7)
 The last two places are the corners that face each other. Only `crowded_cells` finds those, and only
 `narrow_gaps` finds a notch or a hole within one piece, so a check of spacing needs both.
 
+All three checks can miss two corners of the same piece that face each other, and the thin joint where
+two wide rectangles overlap only at a corner.
+
 ## Calls
 A rectangle includes its left and top edges, and excludes its right and bottom ones. No call
 changes the regions that it's given.
@@ -144,31 +147,32 @@ of bands that the height spans, so a small height is cheap at any width.
 For every input, unless memory runs out:
 - A region has just the cells of the rectangles that it was made from, and union, intersection and
   difference agree with working cell by cell.
-- Every region is stored as sorted, disjoint bands, with touching spans joined and matching adjacent
-  bands merged, and `rects` lists just those. Regions with the same cells are `==`, and have
-  identical rectangles. So the laws of set algebra hold, and proved.stet spells out four of them.
+- `rects` lists a region's cells as disjoint rectangles, in horizontal bands from top to bottom.
+  Rectangles that touch within a band are joined, and so are matching bands that touch.
+- Regions with the same cells are `==` and have identical rectangles, however you made them. So the
+  laws of set algebra hold.
 - `has`, `locate`, `is_empty` and `bounds` are true of the region's cells, and `area` is their number.
-  A rectangle's area is its width times its height, and the areas of disjoint regions add up.
 - `moved` shifts every cell by the offset. If a move is allowed, so is the move back, and it restores
-  the region. (`Int.min_value()` can't be negated, but only an empty region can move that far.)
+  the region.
 - `grown` adds every cell within the margins, and no other.
 - `rounded_out` keeps every cell, and gives just the whole tiles that have one. Rounding its answer
   out again to the same size is never refused, and changes nothing. It's refused as `:inverted` exactly
   when a size is negative, and otherwise as `:overflow` exactly when one of those tiles leaves the grid.
-- `shrunk`, `narrow_parts`, `narrow_gaps` and `crowded_cells` give just the cells that the table above
-  says, right up to the grid's edges. They're refused exactly when a margin or a size is negative, with
-  the `Refusal` given above.
+- `shrunk`, `narrow_parts`, `narrow_gaps` and `crowded_cells` give just the cells described under
+  Calls, right up to the grid's edges. They're refused exactly when a margin or a size is negative.
 - Every cell of a region is in exactly one of its `pieces`, and no other cell is in any. No two pieces
-  share a side, and they come in the order given above. Each is not empty, and is connected: it can't
-  be divided into two parts that share no side.
+  share a side, and they come in the order given under Calls. Each is connected, and none is empty.
 - A rectangle, a move or a growth is refused exactly when an edge wouldn't fit, or a size or a margin
-  is negative. Which `Refusal` it gets is proved too, even when there are two reasons.
+  is negative.
+- Every refused call gets the `Refusal` given under Calls. If a size or a margin is negative and an
+  edge would overflow too, it's refused for being negative.
 - No call panics or runs forever.
 
 Where the proofs stop:
+- Empty answers from the checks don't prove that a layer is wide enough and far enough apart
+  everywhere. They can miss the two kinds of corner named under Checking a layer.
 - The edges of a `Rect { … }` that you write yourself are checked at run time, and a bad one panics.
-- The refusals' messages are only tested. So is that `min_coordinate` and `max_coordinate` have the
-  values given above, since the claims use them by name.
+- The refusals' messages, and the values of `min_coordinate` and `max_coordinate`, are only tested.
 - No limit on time or memory is proved. It's only tested that large shapes with small answers stay
   cheap: ladders, combs and a layer of wires in tests/large.tests, and hidden crossings, many pieces
   and many tiles in tests/cost.tests. The times and sizes under Speed are only measured.
