@@ -38,3 +38,44 @@ bottom).
 
 A bad edge in a hand-written `Rect { … }` or field does stop the program, as the owner has already
 decided that it should.
+
+## 2027-01-06, a second review, at 6fe3111
+**No bug found.**
+
+### What I tried
+I looked where the review above didn't, again from separate programs.
+- Callers built for JavaScript and for WebAssembly. 65,000 calls on scenes of up to 200 rectangles,
+  at the origin, at ±2^30 and at the grid's edges, all matched a new cell-by-cell model. The two builds
+  also agreed on huge margins and sizes, and both gave the whole grid's exact area.
+- A search that mutated scenes toward the most time for each rectangle in and out, with about 80,000
+  candidates. It covered building, combining, growing, shrinking, rounding out, splitting, and the
+  checks at heights up to 3. Making the worst scenes 16 times larger raised that time by about half at
+  most, so none was quadratic.
+- A checkerboard of 2 million pieces, a snake of a million rectangles in each direction, 1,000 nested
+  rings, a mesh of 4 million holes, and 3 million repeated or empty rectangles. No call took 2 s.
+- One region shared by 8 tasks, a region replaced by its union with itself, and edits to the list that
+  `rects` gave. Every answer was right. 20,000 frames of changing damage ran in under 1 MB.
+
+### For the owner to decide
+None of these breaks a stated rule. The three questions above are still open.
+
+4. **Upright wires that never cross can take gigabytes.** The spec's horizontal bands require it, but
+   README.md only says that crossing stripes give quadratically many rectangles. Should it name this
+   shape, and suggest swapping x and y for such a layer? Take n wires
+   `Rect.sized(20 * i, 10 * (i * 7919 % n), 10, length)`.
+   - 20,000 wires of length 100,000 make 200 million rectangles, and `of_all` took 10 s and 2.8 GB.
+     With x and y swapped, they make 20,000, in 0.1 s and 5 MB.
+   - 100,000 wires of length 5,000 make 50 million. Building them and calling `pieces` took 6 s and
+     4 GB, or 0.5 s and 29 MB when swapped.
+5. **`pieces` and `crowded_cells` need about ten times the region's memory.** Should README.md say so?
+   Its layout of 7.7 million rectangles takes 62 MB, at the 8 bytes each that it gives. A program
+   that builds it peaks at 130 MB, and at 730 MB if it then calls `pieces()` or `crowded_cells(3, 3)`.
+6. **Intersecting pays for the empty lines between a small region's parts.** Is that fast enough for
+   checking net by net? With bench/main.stet's layout, take the pads `scattered(20_000, 100_000, 2)`.
+   Intersecting them with it one at a time took 0.24 s in all, and two at a time took 5.1 s.
+
+### Noticed in the toolchain
+A caller's `claim if result.has(1, 1) { not cover.has(1, 1) }`, on a function that returns
+`damage.difference(cover)`, isn't proved, "because it assumes a claim that isn't confirmed". Nor is
+the same claim for every x and y, but that one is proved once the caller's `main` also calls `has`, or
+if it says `covers` in place of `has`. So this looks like Stet's doing, and not the package's.
