@@ -269,3 +269,22 @@ test "columns that are each a billion lines high are rounded out cheaply" {
   expect cheaply(() => region.rounded_out(2, 2)).rects()
     == List.filled_by(n, i => Rect(4 * i, 0, 4 * i + 2, 1_000_000_000))
 }
+
+// A call that's repeated for each net of a chip has to be far cheaper than a sweep of the layer.
+fn net_by_net(work: concurrent fn() -> Region) -> Region {
+  tasks.isolated(limits: tasks.Limits { cpu: :total(1s) }, () => {
+    var answer = Region.empty()
+    for _ in 0..10_000 { answer = work() }
+    answer
+  })
+}
+
+test "a net with pads at the top and bottom of a layer is checked against it cheaply" {
+  layer = Region.of_all(List.filled_by(100_000, j => Rect(0, 5 * j, 18, 5 * j + 2)))
+  net = Region.of_all([Rect(0, 0, 4, 4), Rect(0, 499_995, 4, 499_999)])
+  shared = [Rect(0, 0, 4, 2), Rect(0, 499_995, 4, 499_997)]
+  expect net_by_net(() => net.intersection(layer)).rects() == shared
+  expect net_by_net(() => layer.intersection(net)).rects() == shared
+  expect net_by_net(() => net.difference(layer)).rects()
+    == [Rect(0, 2, 4, 4), Rect(0, 499_997, 4, 499_999)]
+}
