@@ -288,3 +288,24 @@ test "a net with pads at the top and bottom of a layer is checked against it che
   expect net_by_net(() => net.difference(layer)).rects()
     == [Rect(0, 2, 4, 4), Rect(0, 499_997, 4, 499_999)]
 }
+
+// Pads can lie in the square, or above, below or beside it.
+type PadPosition = Int where -100 <= it <= side + 100
+type PadSize = Int where 1 <= it <= 4
+data Pad { x: PadPosition, y: PadPosition, width: PadSize, height: PadSize }
+
+test "the lines on which a net has no cell cost next to nothing, wherever its pads are" (
+  texture: Texture,
+  pads: [Pad; 3],
+) {
+  set_time_limit(120s)
+  layer = Region.of_all(texture.pieces().map(flipped))
+  rects = pads.map(pad => Rect.sized(pad.x, pad.y, pad.width, pad.height))
+  net = Region.of_all(rects)
+
+  // One pad at a time has no lines to skip.
+  shared = Region.of_all(rects.flat_map(rect => Region.of(rect).intersection(layer).rects()))
+  expect net_by_net(() => net.intersection(layer)) == shared
+  expect net_by_net(() => layer.intersection(net)) == shared
+  expect net_by_net(() => net.difference(layer)) == net.difference(shared)
+}
