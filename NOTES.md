@@ -25,6 +25,8 @@ None.
 12. What's rounded out is made of whole tiles, and each of them has a cell of my region. So rounding it
     out again to the same size changes nothing.
 13. The work of rounding out follows the number of rectangles, never the number of tiles.
+14. When I intersect a net with a layer, in either order, or subtract the layer from it, the lines on
+    which the net has no cell cost next to nothing.
 
 ## Other rules
 - The grid's last column and line are at `max_coordinate - 1`, since a high edge has to fit too.

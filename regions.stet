@@ -446,17 +446,26 @@ fn combine(operation: Operation, a: Region, b: Region) -> Region {
 
     (row_a, end_a) = a.run_from(at_a, y)
     (row_b, end_b) = b.run_from(at_b, y)
-    end = if end_a < end_b {
+    var end = if end_a < end_b {
       a.next_change(at_a, y, end_b, row_b, operation.settling_b)
     } else {
       b.next_change(at_b, y, end_a, row_a, operation.settling_a)
     }
 
-    // A row that has nothing beside it is copied whole or dropped, with no sweep.
+    // A row that has nothing beside it is copied whole or dropped, with no sweep. If it's dropped,
+    // so is every band beside the same gap, and those needn't be read.
     if row_b.is_empty() {
-      if operation.keeps(true, false) { out.add_band(y, end, row_a) }
+      if operation.keeps(true, false) {
+        out.add_band(y, end, row_a)
+      } else if a.is_far(at_a, end_b) {
+        (end, at_a) = (end_b, a.seek(end_b))
+      }
     } else if row_a.is_empty() {
-      if operation.keeps(false, true) { out.add_band(y, end, row_b) }
+      if operation.keeps(false, true) {
+        out.add_band(y, end, row_b)
+      } else if b.is_far(at_b, end_a) {
+        (end, at_b) = (end_a, b.seek(end_a))
+      }
     } else {
       rows.combine(operation, row_a, row_b, edit row)
       out.add_band(y, end, row)
@@ -482,6 +491,8 @@ fn Region.next_change(self, at: Size, y: i32, limit: i32, other: [Span], settlin
   }
 
   var (row, end) = @run_from(at, y)
+  if other.is_empty() { return min(end, limit) }  // There's no sweep to save.
+
   var at_row = at
   while end < limit {
     invariant every x: Int, line: Int {
@@ -527,6 +538,11 @@ fn Region.seek_from(self, from: Size, y: Int) -> Size {
   var at = from
   while at < @bands.size and @bands[at].bottom <= y { at += 1 }
   at
+}
+
+// Whether so many bands from `at` on end by line y that a search is faster than sweeping them.
+fn Region.is_far(self, at: Size, y: i32) -> Bool {
+  @bands.get(at + 2) is some(band) and band.bottom <= y
 }
 
 // The row at line y, and the line down to which it stays the same. `at` is @seek(y).
