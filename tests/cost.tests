@@ -309,3 +309,47 @@ test "the lines on which a net has no cell cost next to nothing, wherever its pa
   expect net_by_net(() => layer.intersection(net)) == shared
   expect net_by_net(() => net.difference(layer)) == net.difference(shared)
 }
+
+type WireCount = Int where 600 <= it <= 900
+type WireLength = Int where 150 <= it <= 600  // In tens, so that no gap is less than 10.
+
+// Whether the wires are separate pieces, have a tall one beside them or are mostly joined by a bar.
+type Wiring = separate | beside_a_rail | joined
+
+fn Wiring.layer(self, count: Int, length: Int) -> Region {
+  var wires = List.filled_by(count, i => Rect.sized(20 * i, 10 * (i * 7919 % count), 10, length))
+  match self {
+    :separate => {}
+    :beside_a_rail => wires.push(Rect.sized(-20, -20, 10, 10 * count + length))
+    :joined => wires.push(Rect.sized(0, length, 20 * count, 10))
+  }
+
+  Region.of_all(wires)
+}
+
+// The bar touches the wires whose tops are at most 10 lines below its own.
+fn Wiring.piece_count(self, count: Int, length: WireLength) -> Int {
+  match self {
+    :separate => count
+    :beside_a_rail => count + 1
+    :joined => 1 + max(count - (length + 2), 0)
+  }
+}
+
+// The layer itself takes 8 bytes for each rectangle. These limits also count the spare room in
+// lists, so they're higher than README.md's figures.
+test "splitting and finding crowded cells take a few times the layer's memory" (
+  wiring: Wiring,
+  count: WireCount,
+  length: WireLength,
+) {
+  set_time_limit(120s)
+  layer = wiring.layer(count, 10 * length)
+  size = 8 * layer.rect_count()
+  pieces = tasks.isolated(limits: tasks.Limits { memory: 4 * size }, () => layer.pieces().size)
+  expect pieces == wiring.piece_count(count, length)
+
+  crowded =
+    tasks.isolated(limits: tasks.Limits { memory: 8 * size }, () => layer.crowded_cells(3, 3))
+  expect crowded.is_empty()
+}
