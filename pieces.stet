@@ -16,9 +16,10 @@ pub fn Region.pieces(self) -> List<Region> {
     }
   }
 
-  rects = @rects()
-  labels = connect(rects).labels()
-  pieces = gather(rects, labels).map(group => Region.of_all(group))
+  // The list of rectangles is four times the size of the region, so only the proofs have it.
+  spec rects = @rects()
+  labels = @connect().labels()
+  pieces = @gather(labels)
 
   // The rectangles are rightly grouped, and the lemmas carry that over to the cells.
   prove is_split(rects, labels, pieces)
@@ -45,9 +46,9 @@ pub fn Region.pieces(self) -> List<Region> {
 }
 
 // Groups the positions of the rectangles that are connected. Those in one band never touch, so this
-// only has to match bottom sides with top sides, and the list has both of them in reading order.
-fn connect(rects: [Rect]) -> Groups {
-  proved require is_banded(rects)
+// only has to match bottom sides with top sides, and the spans have both of them in reading order.
+fn Region.connect(self) -> Groups {
+  spec rects = @rects()
   claim result.size() == rects.size
   claim every i in 0..rects.size {
     every j in 0..rects.size {
@@ -57,8 +58,10 @@ fn connect(rects: [Rect]) -> Groups {
 
   claim every i in 0..rects.size { are_linked(rects, i, result.leader(i)) }
 
-  var groups = Groups(rects.size), upper = 0, lower = 0
-  while upper < rects.size and lower < rects.size {
+  var groups = Groups(@spans.size), upper = 0, lower = 0, upper_band = 0, lower_band = 0
+  while upper < @spans.size and lower < @spans.size {
+    invariant @is_band_of(upper_band, upper) and @is_band_of(lower_band, lower)
+
     // The sides that have been passed are joined to all that they touch.
     invariant every i in 0..rects.size {
       every j in 0..rects.size {
@@ -72,9 +75,17 @@ fn connect(rects: [Rect]) -> Groups {
     invariant every i in 0..rects.size { are_linked(rects, i, groups.leader(i)) }
     decreases 2 * rects.size - upper - lower
 
-    (above, below) = (rects[upper], rects[lower])
+    above = rect_of(@bands[upper_band], @spans[upper])
+    below = rect_of(@bands[lower_band], @spans[lower])
+    prove above == rects[upper] and below == rects[lower]
     if rests_on(above, below) { groups.join(upper, lower) }
-    if (above.bottom, above.right) <= (below.top, below.right) { upper += 1 } else { lower += 1 }
+    if (above.bottom, above.right) <= (below.top, below.right) {
+      upper += 1
+      if upper == @bands[upper_band].end { upper_band += 1 }
+    } else {
+      lower += 1
+      if lower == @bands[lower_band].end { lower_band += 1 }
+    }
   }
 
   groups
@@ -84,27 +95,132 @@ fn rests_on(above: Rect, below: Rect) -> Bool {
   above.bottom == below.top and above.left < below.right and below.left < above.right
 }
 
-// A list of the rectangles that have each label.
-fn gather(rects: [Rect], labels: [Size]) -> List<List<Rect>> {
-  proved require labels.size == rects.size and counts_up(labels)
+// A region of the rectangles that have each label, built a band at a time.
+fn Region.gather(self, labels: [Size]) -> List<Region> {
+  spec rects = @rects()
+  proved require labels.size == @spans.size and counts_up(labels)
   claim every label in labels { label < result.size }
   claim every k in 0..result.size {
     any label in labels { label == k }
   }
 
-  claim every k, group in result {
+  claim every k, piece in result {
     every x: Int, y: Int {
-      any_has(group, x, y) == label_has(rects, labels, rects.size, k, x, y)
+      piece.covers(x, y) == label_has(rects, labels, rects.size, k, x, y)
     }
   }
 
-  var gathered = List<List<Rect>>()
-  for at, rect in rects {
-    if labels[at] == gathered.size { gathered.push([]) }
-    gathered[labels[at]].push(rect)
+  count = (labels.max() else return []) + 1
+  var pieces = List.filled(count, Region.empty()), shares = List.filled(count, List<Span>())
+  for at, band in @bands {
+    invariant pieces.size == count and shares.size == count
+    invariant every share in shares { share.is_empty() }
+    invariant every piece in pieces { piece.ends_by(@gap_start(at)) }
+    invariant every k, piece in pieces {
+      every x: Int, y: Int {
+        piece.covers(x, y) == label_has(rects, labels, @spans_above(at), k, x, y)
+      }
+    }
+
+    owners = labels[band.start..band.end]
+    deal_spans(@row(band), owners, edit shares)
+    prove every k, share in shares {
+      every x: Int, y: Int {
+        label_has(rects, labels, band.end, k, x, y)
+          == (label_has(rects, labels, band.start, k, x, y)
+            or (band.top <= y < band.bottom and rows.covers(share, x)))
+      }
+    } by {
+      band_is_shared_out(self, rects, labels, band, k, x, y)
+    }
+
+    add_shares(band, owners, edit shares, edit pieces)
   }
 
-  gathered
+  pieces
+}
+
+// Gives each span of a row to the share of the piece that owns it.
+fn deal_spans(row: [Span], owners: [Size], edit shares: List<List<Span>>) {
+  proved require rows.is_canonical(row) and owners.size == row.size
+  proved require every owner in owners { owner < shares.size }
+  proved require every share in shares { share.is_empty() }
+  claim shares.size == (old shares).size
+  claim every k, share in shares {
+    rows.is_canonical(share) and (share.is_empty() or owners.has(k))
+  }
+
+  claim every k, share in shares {
+    every x: Int {
+      rows.covers(share, x) == owns_column(row, owners, row.size, k, x)
+    }
+  }
+
+  for at, span in row {
+    invariant shares.size == (old shares).size
+    invariant every k, share in shares {
+      rows.is_canonical(share) and (share.is_empty() or owners.has(k))
+    }
+
+    invariant every share in shares {
+      every dealt in share { at > 0 and dealt.right <= row[at - 1].right }
+    }
+
+    invariant every k, share in shares {
+      every x: Int { rows.covers(share, x) == owns_column(row, owners, at, k, x) }
+    }
+
+    shares[owners[at]].push(span)
+  }
+}
+
+// Moves each owner's share of a band into its piece. Going through all the pieces for each band
+// would be quadratic.
+fn add_shares(
+  band: Band,
+  owners: [Size],
+  edit shares: List<List<Span>>,
+  edit pieces: List<Region>,
+) {
+  proved require pieces.size == shares.size and every owner in owners { owner < shares.size }
+  proved require every k, share in shares {
+    rows.is_canonical(share) and (share.is_empty() or owners.has(k))
+  }
+
+  proved require every piece in pieces { piece.ends_by(band.top) }
+  claim pieces.size == (old pieces).size and shares.size == pieces.size
+  claim every share in shares { share.is_empty() }
+  claim every piece in pieces { piece.ends_by(band.bottom) }
+  claim every k, piece in pieces {
+    every x: Int, y: Int {
+      piece.covers(x, y)
+        == ((old pieces)[k].covers(x, y)
+          or (band.top <= y < band.bottom and rows.covers((old shares)[k], x)))
+    }
+  }
+
+  for at, owner in owners {
+    invariant pieces.size == (old pieces).size and shares.size == pieces.size
+    invariant every done in owners[..at] { shares[done].is_empty() }
+    invariant every k, share in shares {
+      share.is_empty() or (share == (old shares)[k] and pieces[k].ends_by(band.top))
+    }
+
+    invariant every piece in pieces { piece.ends_by(band.bottom) }
+    invariant every k, piece in pieces {
+      every x: Int, y: Int {
+        piece.covers(x, y)
+          == ((old pieces)[k].covers(x, y)
+            or (shares[k].is_empty()
+              and band.top <= y < band.bottom
+              and rows.covers((old shares)[k], x)))
+      }
+    }
+
+    if shares[owner].is_empty() { continue }
+    pieces[owner].add_band(band.top, band.bottom, shares[owner])
+    shares[owner].clear()
+  }
 }
 
 // The claims above are written in terms of these definitions, which are never compiled.
@@ -136,6 +252,32 @@ pub spec fn starts_before(a: Region, b: Region) -> Bool {
       if b.covers(other_x, other_y) { y < other_y or (y == other_y and x < other_x) }
     }
   }
+}
+
+// Whether @bands[band] has @spans[at], or both are past the end.
+spec fn Region.is_band_of(self, band: Int, at: Int) -> Bool {
+  if 0 <= band < @bands.size {
+    @bands[band].start <= at < @bands[band].end
+  } else {
+    band == @bands.size and at == @spans.size
+  }
+}
+
+spec fn Region.spans_above(self, at: Int) -> Int {
+  require 0 <= at <= @bands.size
+
+  if at == 0 { 0 } else { @bands[at - 1].end }
+}
+
+spec fn Region.ends_by(self, line: Int) -> Bool {
+  if @bands.last() is some(last) { last.bottom <= line }
+}
+
+// Whether one of the first `count` spans has this owner, and column x.
+spec fn owns_column(row: [Span], owners: [Size], count: Int, owner: Int, x: Int) -> Bool {
+  require count <= row.size and count <= owners.size
+
+  any i in 0..count { owners[i] == owner and row[i].left <= x < row[i].right }
 }
 
 // Whether one of the first `count` rectangles has this label, and the cell at (x, y).

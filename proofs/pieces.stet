@@ -114,3 +114,25 @@ proof fn rect_is_undivided(whole: Region, a: Region, b: Region, rect: Rect, x: I
     rect_is_undivided(whole, a, b, rect, x, y - 1)
   }
 }
+
+// A band's rectangles that have a label are its spans that have that owner.
+proof fn band_is_shared_out(
+  region: Region,
+  rects: [Rect],
+  labels: [Size],
+  band: Band,
+  k: Int,
+  x: Int,
+  y: Int,
+) {
+  require band.end <= region.spans.size
+    and rects.size == region.spans.size
+    and labels.size == rects.size
+  require every i in band.start..band.end { rects[i] == rect_of(band, region.spans[i]) }
+
+  spec row = region.row(band)
+  spec owners = labels[band.start..band.end]
+  claim label_has(rects, labels, band.end, k, x, y)
+    == (label_has(rects, labels, band.start, k, x, y)
+      or (band.top <= y < band.bottom and owns_column(row, owners, row.size, k, x)))
+}
