@@ -27,6 +27,8 @@ None.
 13. The work of rounding out follows the number of rectangles, never the number of tiles.
 14. When I intersect a net with a layer, in either order, or subtract the layer from it, the lines on
     which the net has no cell cost next to nothing.
+15. A program that builds a layer of 20,000 upright wires in 10 million rectangles, and asks for its
+    pieces or its crowded cells, peaks at under 400 MB. README.md says what memory those calls need.
 
 ## Other rules
 - The grid's last column and line are at `max_coordinate - 1`, since a high edge has to fit too.

@@ -129,11 +129,19 @@ pub fn Region.crowded_cells(self, horizontal: Int, vertical: Int) -> Region fail
     crowded_cells_are_painted_twice(pieces, brush, x, y, horizontal, vertical)
   }
 
-  @intersection(coats(pieces, brush, bounds).twice)
+  // Uniting the last two halves' coats would make the largest region of all, and nothing needs it.
+  half = pieces.size / 2
+  (a, b) = (coats(pieces[..half], brush, bounds), coats(pieces[half..], brush, bounds))
+  @intersection(a.twice_with(b))
 }
 
 // The cells that were painted at least once, and at least twice.
 type Coats { once: Region, twice: Region }
+
+// The cells that are painted at least twice, counting the coats of both.
+fn Coats.twice_with(self, other: Coats) -> Region {
+  @twice.union(other.twice).union(@once.intersection(other.once))
+}
 
 // Paints over each piece, and adds up the coats by halves, rather than trying every pair.
 fn coats(pieces: [Region], brush: Brush, clip: Rect) -> Coats {
@@ -154,7 +162,7 @@ fn coats(pieces: [Region], brush: Brush, clip: Rect) -> Coats {
     else => {
       half = pieces.size / 2
       (a, b) = (coats(pieces[..half], brush, clip), coats(pieces[half..], brush, clip))
-      twice = a.twice.union(b.twice).union(a.once.intersection(b.once))
+      twice = a.twice_with(b)
       Coats { once: a.once.union(b.once), twice }
     }
   }
