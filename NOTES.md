@@ -14,9 +14,9 @@ None.
 6. A coordinate never wraps around or gets clipped. What doesn't fit is refused, and what fits isn't.
 7. If my input and my answer are both small, building, combining or growing is never quadratic in time
    or memory.
-8. Shrinking, narrow parts, narrow gaps and crowded cells give just the cells that I'd get by going
-   cell by cell, right up to the grid's edges. Everything beyond the grid is clear space, and none of
-   them is refused for overflow.
+8. Shrinking, narrow parts, narrow gaps, crowded cells, close corners and thin joints give just the
+   cells that I'd get by going cell by cell, right up to the grid's edges. Everything beyond the grid
+   is clear space, and none of them is refused for overflow.
 9. Every cell of my region is in exactly one piece, and no other cell is in any. Each piece is connected
    and not empty, and no two share a side.
 10. Splitting into pieces is never quadratic in time or memory. If shrinking or a check can be, on a
@@ -29,6 +29,10 @@ None.
     which the net has no cell cost next to nothing.
 15. A program that builds a layer of 20,000 upright wires in 10 million rectangles, and asks for its
     pieces or its crowded cells, peaks at under 400 MB. README.md says what memory those calls need.
+16. If my layer has no narrow gaps and no close corners at two numbers, it has no crowded cells at
+    them either.
+17. The work of finding close corners and thin joints follows the number of rectangles, never the
+    number of cells or of pairs of corners.
 
 ## Other rules
 - The grid's last column and line are at `max_coordinate - 1`, since a high edge has to fit too.
