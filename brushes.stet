@@ -14,11 +14,12 @@ fn Brush.centered(horizontal: Int, vertical: Int) -> Brush {
   Brush { left: horizontal, up: vertical, right: horizontal, down: vertical }
 }
 
-table Corner   | is_right: Bool | is_bottom: Bool {
-  top_left     | false          | false
-  top_right    | true           | false
-  bottom_left  | false          | true
-  bottom_right | true           | true
+// Each corner of a rectangle points diagonally out of it, dx to the right and dy down.
+table Corner   | is_right: Bool | is_bottom: Bool | dx: Int | dy: Int {
+  top_left     | false          | false           | -1      | -1
+  top_right    | true           | false           | 1       | -1
+  bottom_left  | false          | true            | -1      | 1
+  bottom_right | true           | true            | 1       | 1
 }
 
 // A brush that's held by the cell in one corner. It always has that cell, so a size of 0 acts as 1.

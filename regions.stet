@@ -7,6 +7,7 @@ pub module
 
 part brushes
 part checking
+part corners
 part pieces
 part tiles
 part uniting

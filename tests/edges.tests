@@ -2,8 +2,9 @@
 
 import regions { Rect, Region }
 import ./model {
-  Cells, Length, Patch, Stroke, bounds, canonical_rects, crowded_cells, draw_cells, draw_region,
-  grow, narrow_gaps, narrow_parts, pieces, placement, round_out, shrink, speckles,
+  Cells, Length, Patch, Stroke, bounds, canonical_rects, close_corners, crowded_cells, draw_cells,
+  draw_region, grow, narrow_gaps, narrow_parts, pieces, placement, round_out, shrink, speckles,
+  thin_joints,
 }
 
 // The limits that README.md gives. They're written out so that they don't come from the package.
@@ -164,6 +165,19 @@ test "crowded cells are found where the margins reach beyond the grid" (
   (region, cells) = site.draw(speckles(seed))
   expected = canonical_rects(crowded_cells(cells, horizontal, vertical))
   expect region.crowded_cells(horizontal, vertical).rects() == expected
+}
+
+test "corners face each other right up to the grid's edges" (
+  site: Site,
+  seed: u64,
+  horizontal: Clearance,
+  vertical: Clearance,
+) {
+  (region, cells) = site.draw(speckles(seed))
+  expect region.close_corners(horizontal, vertical).rects()
+    == canonical_rects(close_corners(cells, horizontal, vertical))
+  expect region.thin_joints(horizontal, vertical).rects()
+    == canonical_rects(thin_joints(cells, horizontal, vertical))
 }
 
 test "rounding out at the edges is refused just when a tile would leave the grid" (

@@ -207,3 +207,37 @@ pub fn round_out(cells: Cells, width: Int, height: Int) -> Cells {
 
   rounded
 }
+
+// The candidates that are corners of a space, and face another. It tries every pair of corners.
+fn facing_corners(
+  candidates: Cells,
+  horizontal: Int,
+  vertical: Int,
+  is_in: fn((Int, Int)) -> Bool,
+) -> Cells {
+  var facing = Cells()
+  for (dx, dy) in [(1, 1), (1, -1), (-1, 1), (-1, -1)] {
+    these = candidates.filter(
+      ((x, y)) => is_in((x, y)) and not is_in((x + dx, y)) and not is_in((x, y + dy))
+    )
+    those = candidates.filter(
+      ((x, y)) => is_in((x, y)) and not is_in((x - dx, y)) and not is_in((x, y - dy))
+    )
+    facing.add_all(these.filter(((x, y)) => {
+      those.any(
+        other => 1 <= (other.0 - x) * dx <= horizontal and 1 <= (other.1 - y) * dy <= vertical
+      )
+    }))
+  }
+
+  facing
+}
+
+pub fn close_corners(cells: Cells, horizontal: Int, vertical: Int) -> Cells {
+  facing_corners(cells, horizontal, vertical, cell => cells.has(cell))
+}
+
+// This knows nothing of the grid, and tries every cell that's next to one of the region's.
+pub fn thin_joints(cells: Cells, horizontal: Int, vertical: Int) -> Cells {
+  facing_corners(grow(cells, 1, 1), horizontal, vertical, cell => not cells.has(cell))
+}

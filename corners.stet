@@ -1,0 +1,207 @@
+// The checks that find corners which face each other. No rectangle is squeezed between those, so
+// narrow parts and narrow gaps miss them.
+
+part of regions
+
+// The region's corners that face another of its corners, at least 1 column and 1 line away and at
+// most the margins. What lies between them doesn't matter, nor which pieces they're in.
+pub fn Region.close_corners(self, horizontal: Int, vertical: Int) -> Region fails Refusal {
+  claim if horizontal < 0 or vertical < 0 { fails :negative_margin } else { succeeds }
+  claim if succeeds {
+    every x: Int, y: Int {
+      result.covers(x, y) == (@covers(x, y) and @faces_a_corner(x, y, horizontal, vertical))
+    }
+  }
+
+  if horizontal < 0 or vertical < 0 { fail :negative_margin }
+  @facing_corners(:filled, horizontal, vertical)
+}
+
+// The same for the clear space, which gives the clear cells on each side of a joint. Everything
+// beyond the grid is clear.
+pub fn Region.thin_joints(self, horizontal: Int, vertical: Int) -> Region fails Refusal {
+  claim if horizontal < 0 or vertical < 0 { fails :negative_margin } else { succeeds }
+  claim if succeeds {
+    every x: Int, y: Int {
+      result.covers(x, y) == (not @covers(x, y) and @faces_a_corner(x, y, horizontal, vertical))
+    }
+  }
+
+  if horizontal < 0 or vertical < 0 { fail :negative_margin }
+  @facing_corners(:clear, horizontal, vertical)
+}
+
+// Whose corners a check looks at: the region's own, or those of the space around it.
+table Space | is_filled: Bool {
+  filled    | true
+  clear     | false
+}
+
+fn Region.facing_corners(self, space: Space, horizontal: Int, vertical: Int) -> Region {
+  proved require horizontal >= 0 and vertical >= 0
+  claim every x: Int, y: Int {
+    result.covers(x, y)
+      == (@covers(x, y) == space.is_filled and @faces_a_corner(x, y, horizontal, vertical))
+  }
+
+  @facing_along(:top_left, space, horizontal, vertical)
+    .union(@facing_along(:top_right, space, horizontal, vertical))
+}
+
+// The corners that face each other along one diagonal, by pointing this way and the opposite way.
+fn Region.facing_along(self, way: Corner, space: Space, horizontal: Int, vertical: Int) -> Region {
+  proved require horizontal >= 0 and vertical >= 0
+  claim every x: Int, y: Int {
+    result.covers(x, y)
+      == (@covers(x, y) == space.is_filled
+        and (@faces(way, x, y, horizontal, vertical)
+          or @faces(way.opposite(), x, y, horizontal, vertical)))
+  }
+
+  back = way.opposite()
+  (these, those) = (@corners(way, space), @corners(back, space))
+  seen_from(those, back, these, horizontal, vertical)
+    .union(seen_from(these, way, those, horizontal, vertical))
+}
+
+fn Corner.opposite(self) -> Corner {
+  match self {
+    :top_left => :bottom_right
+    :top_right => :bottom_left
+    :bottom_left => :top_right
+    :bottom_right => :top_left
+  }
+}
+
+// The corners that point one way, each as a rectangle of one cell. A corner is on the first or last
+// line of a band, and just inside or just outside the end of one of its spans.
+fn Region.corners(self, way: Corner, space: Space) -> List<Rect> {
+  claim are_cells(result)
+  claim every x: Int, y: Int {
+    any_has(result, x, y) == (@covers(x, y) == space.is_filled and @is_corner(x, y, way.dx, way.dy))
+  }
+
+  var cells = List<Rect>()
+  for band in @bands {
+    y = if way.is_bottom { Int(band.bottom) - 1 } else { band.top }
+    beyond = @row_at(y + way.dy)
+    for span in @row(band) {
+      x = corner_column(span, way, space)
+      if rows.has(beyond, x) != space.is_filled {
+        cells.push(Rect { left: x, top: y, right: x + 1, bottom: y + 1 })
+      }
+    }
+  }
+
+  cells
+}
+
+// A filled corner points out of its span, and a clear one points into it from beside it.
+fn corner_column(span: Span, way: Corner, space: Space) -> Int {
+  match space {
+    :filled => if way.is_right { Int(span.right) - 1 } else { span.left }
+    :clear => if way.is_right { Int(span.left) - 1 } else { span.right }
+  }
+}
+
+fn Region.row_at(self, y: Int) -> [Span] {
+  claim rows.is_canonical(result)
+  claim every x: Int { rows.covers(result, x) == @covers(x, y) }
+
+  if @bands.get(@seek(y)) is some(band) and band.top <= y { @row(band) } else { [] }
+}
+
+// The cells that are in view of one of the corners, which all point the same way.
+fn seen_from(
+  corners: [Rect],
+  way: Corner,
+  cells: [Rect],
+  horizontal: Int,
+  vertical: Int,
+) -> Region {
+  proved require are_cells(corners) and are_cells(cells) and horizontal >= 0 and vertical >= 0
+
+  views = corners.map(corner => way.view(corner, horizontal, vertical))
+  Region.of_all(cells_in_view(cells, views, min_coordinate, max_coordinate))
+}
+
+// The part of the grid that lies on the side that a corner points to, and within the margins.
+fn Corner.view(self, cell: Rect, horizontal: Int, vertical: Int) -> Rect {
+  proved require horizontal >= 0 and vertical >= 0
+
+  x = if @is_right { cell.right } else { cell.left }
+  y = if @is_bottom { cell.bottom } else { cell.top }
+  far_x = moved_within(x, @dx * horizontal, min_coordinate, max_coordinate)
+  far_y = moved_within(y, @dy * vertical, min_coordinate, max_coordinate)
+  Rect { left: min(x, far_x), top: min(y, far_y), right: max(x, far_x), bottom: max(y, far_y) }
+}
+
+// The cells from column `left` up to `right` that are in one of the views. Uniting the views could
+// be quadratic, and so could trying every pair. So this halves the columns as `unite_slice` does,
+// and a view goes no further than the slices that it reaches across.
+fn cells_in_view(cells: [Rect], views: [Rect], left: Coordinate, right: Coordinate) -> List<Rect> {
+  proved require are_cells(cells) and left < right
+  claim every x: Int, y: Int {
+    any_has(result, x, y) == (left <= x < right and any_has(cells, x, y) and any_has(views, x, y))
+  }
+
+  decreases right - left
+
+  var waiting = cells.filter(cell => left <= cell.left < right)
+  if waiting.is_empty() { return [] }
+  columns = extent(waiting)
+  var parts = slice(views, columns.left, columns.right, [])
+  barred = barred_lines(parts, columns)
+  var seen = waiting.filter(cell => rows.has(barred, cell.top))
+
+  parts.retain(part => not is_bar(part, columns))
+  if parts.is_empty() { return seen }
+  waiting.retain(cell => not rows.has(barred, cell.top))
+  middle = (Int(columns.left) + columns.right) / 2
+  seen.append(cells_in_view(waiting, parts, columns.left, middle))
+  seen.append(cells_in_view(waiting, parts, middle, columns.right))
+  seen
+}
+
+// The claims above are written in terms of these definitions, which are never compiled.
+
+// Whether (x, y) is a corner of the region or of the clear space, and points between its neighbors
+// at x + dx and y + dy. Each of dx and dy is 1 or -1.
+pub spec fn Region.is_corner(self, x: Int, y: Int, dx: Int, dy: Int) -> Bool {
+  @covers(x + dx, y) != @covers(x, y) and @covers(x, y + dy) != @covers(x, y)
+}
+
+// Whether two cells are corners of the same space that point at each other, within the margins.
+pub spec fn Region.are_facing(
+  self,
+  x: Int,
+  y: Int,
+  other_x: Int,
+  other_y: Int,
+  horizontal: Int,
+  vertical: Int,
+) -> Bool {
+  (dx, dy) = (if x < other_x { 1 } else { -1 }, if y < other_y { 1 } else { -1 })
+  @covers(x, y) == @covers(other_x, other_y)
+    and @is_corner(x, y, dx, dy)
+    and @is_corner(other_x, other_y, -dx, -dy)
+    and 1 <= max(x - other_x, other_x - x) <= horizontal
+    and 1 <= max(y - other_y, other_y - y) <= vertical
+}
+
+pub spec fn Region.faces_a_corner(self, x: Int, y: Int, horizontal: Int, vertical: Int) -> Bool {
+  any other_x: Int, other_y: Int { @are_facing(x, y, other_x, other_y, horizontal, vertical) }
+}
+
+// The same, for a corner that points this way.
+spec fn Region.faces(self, way: Corner, x: Int, y: Int, horizontal: Int, vertical: Int) -> Bool {
+  any other_x: Int, other_y: Int {
+    (x < other_x) == way.is_right
+      and (y < other_y) == way.is_bottom
+      and @are_facing(x, y, other_x, other_y, horizontal, vertical)
+  }
+}
+
+spec fn are_cells(rects: [Rect]) -> Bool {
+  every rect in rects { rect.right == rect.left + 1 and rect.bottom == rect.top + 1 }
+}
