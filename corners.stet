@@ -60,6 +60,24 @@ fn Region.facing_along(self, way: Corner, space: Space, horizontal: Int, vertica
 
   back = way.opposite()
   (these, those) = (@corners(way, space), @corners(back, space))
+  prove every x: Int, y: Int {
+    (@covers(x, y) == space.is_filled and @faces(way, x, y, horizontal, vertical))
+      == (any_has(these, x, y) and any corner in those {
+        back.sees(corner.left, corner.top, x, y, horizontal, vertical)
+      })
+  } by {
+    facing_corners_are_seen(self, space, way, those, x, y, horizontal, vertical)
+  }
+
+  prove every x: Int, y: Int {
+    (@covers(x, y) == space.is_filled and @faces(back, x, y, horizontal, vertical))
+      == (any_has(those, x, y) and any corner in these {
+        way.sees(corner.left, corner.top, x, y, horizontal, vertical)
+      })
+  } by {
+    facing_corners_are_seen(self, space, back, these, x, y, horizontal, vertical)
+  }
+
   seen_from(those, back, these, horizontal, vertical)
     .union(seen_from(these, way, those, horizontal, vertical))
 }
@@ -77,23 +95,72 @@ fn Corner.opposite(self) -> Corner {
 // line of a band, and just inside or just outside the end of one of its spans.
 fn Region.corners(self, way: Corner, space: Space) -> List<Rect> {
   claim are_cells(result)
-  claim every x: Int, y: Int {
-    any_has(result, x, y) == (@covers(x, y) == space.is_filled and @is_corner(x, y, way.dx, way.dy))
-  }
+  claim every x: Int, y: Int { any_has(result, x, y) == @has_corner(space, way, x, y) }
 
   var cells = List<Rect>()
-  for band in @bands {
-    y = if way.is_bottom { Int(band.bottom) - 1 } else { band.top }
-    beyond = @row_at(y + way.dy)
-    for span in @row(band) {
-      x = corner_column(span, way, space)
-      if rows.has(beyond, x) != space.is_filled {
-        cells.push(Rect { left: x, top: y, right: x + 1, bottom: y + 1 })
-      }
+  for at, band in @bands {
+    invariant are_cells(cells)
+    invariant every x: Int, y: Int {
+      any_has(cells, x, y) == (y < @gap_start(at) and @has_corner(space, way, x, y))
     }
+
+    line = if way.is_bottom { Int(band.bottom) - 1 } else { band.top }
+    prove every x: Int, y: Int {
+      if @gap_start(at) <= y < band.bottom and @has_corner(space, way, x, y) { y == line }
+    } by {
+      corner_is_on_outer_line(self, at, space, way, x, y)
+    }
+
+    add_corners(@row(band), line, @row_at(line + way.dy), way, space, edit cells)
   }
 
   cells
+}
+
+// Adds the corners on one line, given its row and that of the next line in the way that they point.
+fn add_corners(
+  row: [Span],
+  line: Int,
+  beyond: [Span],
+  way: Corner,
+  space: Space,
+  edit cells: List<Rect>,
+) {
+  proved require rows.is_canonical(row) and rows.is_canonical(beyond) and are_cells(cells)
+  proved require min_coordinate <= line < max_coordinate
+  claim are_cells(cells)
+  claim every x: Int, y: Int {
+    any_has(cells, x, y)
+      == (any_has(old cells, x, y)
+        or (y == line
+          and rows.covers(row, x) == space.is_filled
+          and rows.covers(row, x + way.dx) != space.is_filled
+          and rows.covers(beyond, x) != space.is_filled))
+  }
+
+  for at, span in row {
+    invariant are_cells(cells)
+    invariant every x: Int, y: Int {
+      any_has(cells, x, y)
+        == (any_has(old cells, x, y)
+          or (y == line
+            and rows.covers(beyond, x) != space.is_filled
+            and any done in row[..at] { x == corner_column(done, way, space) }))
+    }
+
+    column = corner_column(span, way, space)
+    if rows.has(beyond, column) != space.is_filled {
+      cells.push(Rect { left: column, top: line, right: column + 1, bottom: line + 1 })
+    }
+  }
+
+  prove every x: Int {
+    (any span in row { x == corner_column(span, way, space) })
+      == (rows.covers(row, x) == space.is_filled
+        and rows.covers(row, x + way.dx) != space.is_filled)
+  } by {
+    row_changes_at_span_ends(row, way, space, x)
+  }
 }
 
 // A filled corner points out of its span, and a clear one points into it from beside it.
@@ -120,14 +187,26 @@ fn seen_from(
   vertical: Int,
 ) -> Region {
   proved require are_cells(corners) and are_cells(cells) and horizontal >= 0 and vertical >= 0
+  claim every x: Int, y: Int {
+    result.covers(x, y)
+      == (any_has(cells, x, y) and any corner in corners {
+        way.sees(corner.left, corner.top, x, y, horizontal, vertical)
+      })
+  }
 
   views = corners.map(corner => way.view(corner, horizontal, vertical))
-  Region.of_all(cells_in_view(cells, views, min_coordinate, max_coordinate))
+  var by_column = copy cells
+  by_column.sort_by_int(cell => cell.left)
+  Region.of_all(cells_in_view(by_column, views))
 }
 
 // The part of the grid that lies on the side that a corner points to, and within the margins.
 fn Corner.view(self, cell: Rect, horizontal: Int, vertical: Int) -> Rect {
-  proved require horizontal >= 0 and vertical >= 0
+  proved require cell.width() == 1 and cell.height() == 1 and horizontal >= 0 and vertical >= 0
+  claim every x: Int, y: Int {
+    result.has(x, y)
+      == (is_on_grid(x, y) and @sees(cell.left, cell.top, x, y, horizontal, vertical))
+  }
 
   x = if @is_right { cell.right } else { cell.left }
   y = if @is_bottom { cell.bottom } else { cell.top }
@@ -136,31 +215,52 @@ fn Corner.view(self, cell: Rect, horizontal: Int, vertical: Int) -> Rect {
   Rect { left: min(x, far_x), top: min(y, far_y), right: max(x, far_x), bottom: max(y, far_y) }
 }
 
-// The cells from column `left` up to `right` that are in one of the views. Uniting the views could
-// be quadratic, and so could trying every pair. So this halves the columns as `unite_slice` does,
-// and a view goes no further than the slices that it reaches across.
-fn cells_in_view(cells: [Rect], views: [Rect], left: Coordinate, right: Coordinate) -> List<Rect> {
-  proved require are_cells(cells) and left < right
+// The cells that are in one of the views. Uniting the views could be quadratic, and so could trying
+// every pair, so this halves the cells. If they're sorted by column, a view has its ends in at most
+// two of the slices of each size, and it goes no further in any other.
+fn cells_in_view(cells: [Rect], views: [Rect]) -> List<Rect> {
+  proved require are_cells(cells)
   claim every x: Int, y: Int {
-    any_has(result, x, y) == (left <= x < right and any_has(cells, x, y) and any_has(views, x, y))
+    any_has(result, x, y) == (any_has(cells, x, y) and any_has(views, x, y))
   }
 
-  decreases right - left
+  decreases cells.size
 
-  var waiting = cells.filter(cell => left <= cell.left < right)
-  if waiting.is_empty() { return [] }
-  columns = extent(waiting)
+  if cells.is_empty() { return [] }
+
+  // A bar is a view that reaches across all these columns, so it has every cell on its lines.
+  columns = extent(cells)
   var parts = slice(views, columns.left, columns.right, [])
-  barred = barred_lines(parts, columns)
-  var seen = waiting.filter(cell => rows.has(barred, cell.top))
+  var (seen, unseen) = split_by_lines(cells, barred_lines(parts, columns))
+  if cells.size == 1 or parts.all(part => is_bar(part, columns)) { return seen }
 
+  spec with_bars = parts
   parts.retain(part => not is_bar(part, columns))
-  if parts.is_empty() { return seen }
-  waiting.retain(cell => not rows.has(barred, cell.top))
-  middle = (Int(columns.left) + columns.right) / 2
-  seen.append(cells_in_view(waiting, parts, columns.left, middle))
-  seen.append(cells_in_view(waiting, parts, middle, columns.right))
+  prove every x: Int, y: Int {
+    if any_has(unseen, x, y) { any_has(parts, x, y) == any_has(with_bars, x, y) }
+  }
+
+  half = unseen.size / 2
+  seen.append(cells_in_view(unseen[..half], parts))
+  seen.append(cells_in_view(unseen[half..], parts))
   seen
+}
+
+// The cells that are on these lines, and those that aren't.
+fn split_by_lines(cells: [Rect], lines: [Span]) -> (List<Rect>, List<Rect>) {
+  proved require are_cells(cells) and rows.is_canonical(lines)
+  claim are_cells(result.1) and result.1.size <= cells.size
+  claim every x: Int, y: Int {
+    any_has(result.0, x, y) == (any_has(cells, x, y) and rows.covers(lines, y))
+      and any_has(result.1, x, y) == (any_has(cells, x, y) and not rows.covers(lines, y))
+  }
+
+  var on = List<Rect>(), off = List<Rect>()
+  for cell in cells {
+    if rows.has(lines, cell.top) { on.push(cell) } else { off.push(cell) }
+  }
+
+  (on, off)
 }
 
 // The claims above are written in terms of these definitions, which are never compiled.
@@ -193,7 +293,25 @@ pub spec fn Region.faces_a_corner(self, x: Int, y: Int, horizontal: Int, vertica
   any other_x: Int, other_y: Int { @are_facing(x, y, other_x, other_y, horizontal, vertical) }
 }
 
-// The same, for a corner that points this way.
+spec fn Region.has_corner(self, space: Space, way: Corner, x: Int, y: Int) -> Bool {
+  @covers(x, y) == space.is_filled and @is_corner(x, y, way.dx, way.dy)
+}
+
+// Whether (x, y) is on the side that a corner points to, and within the margins.
+spec fn Corner.sees(
+  self,
+  corner_x: Int,
+  corner_y: Int,
+  x: Int,
+  y: Int,
+  horizontal: Int,
+  vertical: Int,
+) -> Bool {
+  1 <= (if @is_right { x - corner_x } else { corner_x - x }) <= horizontal
+    and 1 <= (if @is_bottom { y - corner_y } else { corner_y - y }) <= vertical
+}
+
+// Whether (x, y) is a corner that points this way, and faces another.
 spec fn Region.faces(self, way: Corner, x: Int, y: Int, horizontal: Int, vertical: Int) -> Bool {
   any other_x: Int, other_y: Int {
     (x < other_x) == way.is_right

@@ -13,6 +13,7 @@ part tiles
 part uniting
 part proofs/area
 part proofs/checking
+part proofs/corners
 part proofs/pieces
 part proofs/regions
 part proofs/tiles
