@@ -353,3 +353,24 @@ test "splitting and finding crowded cells take a few times the layer's memory" (
     tasks.isolated(limits: tasks.Limits { memory: 8 * size }, () => layer.crowded_cells(3, 3))
   expect crowded.is_empty()
 }
+
+// A margin of 1 keeps the corners' views from merging, and a large one has them cross.
+test "corners are checked cheaply on any texture, at any margins" {
+  set_time_limit(120s)
+  region = Region.of_all(each(Texture.all).pieces().map(flipped))
+  holes = Region.of(square).grown(side, side).difference(region)
+  (horizontal, vertical) = each((1, n), (n, 1), (n, n), (Int.max_value(), Int.max_value()))
+
+  // The pieces are two lines apart and have no joints, and each of their corners is one of a hole.
+  close = cheaply(() => region.close_corners(horizontal, vertical))
+  expect cheaply(() => holes.thin_joints(horizontal, vertical)) == close
+  expect cheaply(() => region.thin_joints(horizontal, vertical)).is_empty()
+  if vertical == 1 { expect close.is_empty() }
+}
+
+test "corners are checked cheaply on a diagonal, whether all pairs of its dots are in view or none" {
+  dots = Region.of_all(List.filled_by(n, i => Rect.sized(30_000 * i, i, 1, 1)))
+  expect cheaply(() => dots.close_corners(29_999, n)).is_empty()
+  expect cheaply(() => dots.close_corners(30_000, n)) == dots
+  expect cheaply(() => dots.close_corners(Int.max_value(), n)) == dots
+}

@@ -60,3 +60,14 @@ test "a layer of 100,000 wires is checked, and each violation is one piece" {
   crowded = layer.crowded_cells(3, 3).pieces()
   expect crowded.size == 198_000 and crowded[0].rects() == [Rect(17, 0, 18, 2)]
 }
+
+test "a layer of 100,000 wires has close corners just when the margins reach the next row" {
+  wires = List.filled_by(100_000, i => Rect.sized(20 * (i % 100), 5 * (i / 100), 18, 2))
+  layer = Region.of_all(wires)
+  expect layer.close_corners(3, 3).is_empty()
+  expect layer.thin_joints(3, 4).is_empty()
+
+  close = layer.close_corners(3, 4)
+  expect close.area() == 395_604
+  expect close.rects()[..2] == [Rect.sized(17, 1, 1, 1), Rect.sized(20, 1, 1, 1)]
+}
