@@ -58,7 +58,12 @@ fn check_layer() {
     Rect(4, 1, 8, 3),     // a thin neck
     Rect(8, 0, 12, 4),    // the pad at its other end
     Rect(14, 0, 18, 4),   // a pad that's too close beside that
-    Rect(20, 6, 24, 10),  // and one that's too close to its corner
+    Rect(20, 6, 24, 10),  // one that's too close to its corner
+    Rect(23, 9, 27, 13),  // one that's joined to that by a single cell
+    Rect(30, 0, 33, 7),   // and a wire
+    Rect(30, 0, 42, 3),   // that goes
+    Rect(39, 0, 42, 11),  // round
+    Rect(34, 8, 42, 11),  // until it almost meets its own start
   ])
 
   (width, spacing) = (3, 3)

@@ -30,9 +30,13 @@ test "the demo shows what to repaint, and which wires are too close" {
 
     A layer's metal has to be 3 cells wide, and 3 cells apart, but isn't:
     too thin: (4, 1) to (8, 3)
+    too thin: (24, 8) to (25, 9)
+    too thin: (22, 10) to (23, 11)
     too close: (11, 0) to (15, 4)
     too close: (17, 3) to (18, 4)
     too close: (20, 6) to (21, 7)
+    too close: (32, 6) to (33, 7)
+    too close: (34, 8) to (35, 9)
 
     """
 }
