@@ -46,6 +46,13 @@ fn check_clearance() {
   for rect in too_close.rects() { Console.print("violation of {describe(rect)}") }
 }
 
+fn too_thin(layer: Region, width: Int) -> Region { layer.narrow_parts(width, width) }
+
+// Uniting these makes one place of a gap and the crowded cells on each side of it.
+fn too_close(layer: Region, spacing: Int) -> Region {
+  layer.narrow_gaps(spacing, spacing).union(layer.crowded_cells(spacing, spacing))
+}
+
 fn report(problem: Str, cells: Region) {
   for place in cells.pieces().filter_map(piece => piece.bounds()) {
     Console.print("{problem}: ({place.left}, {place.top}) to ({place.right}, {place.bottom})")
@@ -66,12 +73,8 @@ fn check_layer() {
     Rect(34, 8, 42, 11),  // until it almost meets its own start
   ])
 
-  (width, spacing) = (3, 3)
-  report("too thin", layer.narrow_parts(width, width))
-
-  // Uniting these makes one place of a gap and the crowded cells on each side of it.
-  gaps = layer.narrow_gaps(spacing, spacing)
-  report("too close", gaps.union(layer.crowded_cells(spacing, spacing)))
+  report("too thin", too_thin(layer, 3))
+  report("too close", too_close(layer, 3))
 }
 
 fn main() {
