@@ -35,6 +35,16 @@ Each check gives a region, and the pieces of that region are the places to repor
 ```stet
 import local/regions { Rect, Region }
 
+fn too_thin(layer: Region, width: Int) -> Region {
+  layer.narrow_parts(width, width).union(layer.thin_joints(width, width))
+}
+
+// Uniting these makes one place of a gap and the crowded cells on each side of it.
+fn too_close(layer: Region, spacing: Int) -> Region {
+  gaps = layer.narrow_gaps(spacing, spacing)
+  gaps.union(layer.crowded_cells(spacing, spacing)).union(layer.close_corners(spacing, spacing))
+}
+
 fn report(problem: Str, cells: Region) {
   for place in cells.pieces().filter_map(piece => piece.bounds()) {
     Console.print("{problem}: ({place.left}, {place.top}) to ({place.right}, {place.bottom})")
@@ -43,33 +53,37 @@ fn report(problem: Str, cells: Region) {
 
 fn main() {
   layer = Region.of_all([
-    Rect(0, 0, 4, 4),  // a pad
-    Rect(4, 1, 8, 3),  // a thin neck
-    Rect(8, 0, 12, 4),  // the pad at its other end
-    Rect(14, 0, 18, 4),  // a pad that's too close beside that
-    Rect(20, 6, 24, 10),  // and one that's too close to its corner
+    Rect(0, 0, 4, 4),     // a pad
+    Rect(4, 1, 8, 3),     // a thin neck
+    Rect(8, 0, 12, 4),    // the pad at its other end
+    Rect(14, 0, 18, 4),   // a pad that's too close beside that
+    Rect(20, 6, 24, 10),  // one that's too close to its corner
+    Rect(23, 9, 27, 13),  // one that's joined to that by a single cell
+    Rect(30, 0, 33, 7),   // and a wire
+    Rect(30, 0, 42, 3),   // that goes
+    Rect(39, 0, 42, 11),  // round
+    Rect(34, 8, 42, 11),  // until it almost meets its own start
   ])
 
-  (width, spacing) = (3, 3)
-  report("too thin", layer.narrow_parts(width, width))
-
-  // Uniting these makes one place of a gap and the crowded cells on each side of it.
-  gaps = layer.narrow_gaps(spacing, spacing)
-  report("too close", gaps.union(layer.crowded_cells(spacing, spacing)))
+  report("too thin", too_thin(layer, 3))
+  report("too close", too_close(layer, 3))
 }
 ```
 ```text
 too thin: (4, 1) to (8, 3)
+too thin: (24, 8) to (25, 9)
+too thin: (22, 10) to (23, 11)
 too close: (11, 0) to (15, 4)
 too close: (17, 3) to (18, 4)
 too close: (20, 6) to (21, 7)
+too close: (32, 6) to (33, 7)
+too close: (34, 8) to (35, 9)
 ```
 
-The last two places are the corners that face each other. Only `crowded_cells` finds those, and only
-`narrow_gaps` finds a notch or a hole within one piece, so a check of spacing needs both.
-
-All three checks can miss two corners of the same piece that face each other, and the thin joint where
-two wide rectangles overlap only at a corner.
+`narrow_parts` and `narrow_gaps` find where a rectangle is squeezed between two sides, and
+`thin_joints` and `close_corners` find corners that face each other, so a whole check needs all four.
+A joint shows as a clear cell on each side of it. `crowded_cells` fails no layer that those pass, but
+it shows all the metal that's too close to another piece.
 
 ## Calls
 A rectangle includes its left and top edges, and excludes its right and bottom ones. No call
@@ -88,11 +102,19 @@ changes the regions that it's given.
 | `a.narrow_gaps(width, height)` | The cells outside it that lie in no rectangle of that size wholly clear of it, notches and small holes included |
 | `a.pieces()` | A list of its connected pieces, by top line and then by leftmost cell on that line. Cells connect by a side, and never by a corner alone |
 | `a.crowded_cells(horizontal, vertical)` | Its cells that are within those margins of a different piece. Corners are square, as in growing |
+| `a.close_corners(horizontal, vertical)` | Its corners that face another within those margins, whatever lies between them and whichever pieces they're in |
+| `a.thin_joints(horizontal, vertical)` | The same for the clear space, which gives the clear cells on each side of a joint |
 | `a.has(x, y)` | Whether it has that cell |
 | `a.locate(rect)` | `:inside`, `:outside` or `:across`. An empty rectangle is outside |
 | `a.rects()`, `a.rect_count()` | Its disjoint rectangles, from top to bottom and then left to right, or their number |
 | `a.bounds()`, `a.area()`, `a.is_empty()` | The smallest rectangle around it (none if it's empty), its number of cells, or whether it has none |
 | `a == b` | Whether they have the same cells |
+
+A *corner* is a cell of the region whose neighbor to the left or right, and whose neighbor above or
+below, are both outside it. It points diagonally between those two, and one cell can point several
+ways. Two corners *face* each other if they point in opposite directions, and each lies on the side
+that the other points to: at least 1 column and 1 line away, and at most the margins. So if either
+margin is 0, there are no close corners and no thin joints.
 
 Edges run from `min_coordinate` (-2^31) to `max_coordinate` (2^31 - 1). `Rect(…)`, `Rect.sized`,
 `moved`, `grown` and `rounded_out` take any Int, and fail with a `Refusal`:
@@ -106,10 +128,10 @@ bad edge.
 A tile's width or height of 0 acts as 1, which leaves that direction as it is. A tile is never clipped,
 so at 16 by 16, a region with a cell in the grid's last 15 columns or lines is refused as `:overflow`.
 
-`shrunk`, `narrow_parts`, `narrow_gaps` and `crowded_cells` take any Int too, and never overflow. They
-refuse a negative margin as `:negative_margin`, and a negative width or height as `:inverted`. A width
-or height of 0 acts as 1, which sets no limit in that direction. Everything beyond the grid is clear
-space, so shrinking eats in from the grid's edge, and that edge isn't the wall of a gap.
+`shrunk` and the five checks take any Int too, and never overflow. They refuse a negative margin as
+`:negative_margin`, and a negative width or height as `:inverted`. A width or height of 0 acts as 1,
+which sets no limit in that direction. Everything beyond the grid is clear space, so shrinking eats in
+from the grid's edge, and that edge isn't the wall of a gap.
 
 ## Speed
 Testing a point takes two binary searches, and locating a rectangle takes one for each band that it

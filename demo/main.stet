@@ -46,11 +46,14 @@ fn check_clearance() {
   for rect in too_close.rects() { Console.print("violation of {describe(rect)}") }
 }
 
-fn too_thin(layer: Region, width: Int) -> Region { layer.narrow_parts(width, width) }
+fn too_thin(layer: Region, width: Int) -> Region {
+  layer.narrow_parts(width, width).union(layer.thin_joints(width, width))
+}
 
 // Uniting these makes one place of a gap and the crowded cells on each side of it.
 fn too_close(layer: Region, spacing: Int) -> Region {
-  layer.narrow_gaps(spacing, spacing).union(layer.crowded_cells(spacing, spacing))
+  gaps = layer.narrow_gaps(spacing, spacing)
+  gaps.union(layer.crowded_cells(spacing, spacing)).union(layer.close_corners(spacing, spacing))
 }
 
 fn report(problem: Str, cells: Region) {
