@@ -293,6 +293,20 @@ pub spec fn Region.faces_a_corner(self, x: Int, y: Int, horizontal: Int, vertica
   any other_x: Int, other_y: Int { @are_facing(x, y, other_x, other_y, horizontal, vertical) }
 }
 
+// Whether a path with no detour joins two cells, and is all in the region or all clear. It can be
+// walked from either end.
+pub spec fn Region.joins_directly(self, x: Int, y: Int, to_x: Int, to_y: Int) -> Bool {
+  decreases max(x - to_x, to_x - x) + max(y - to_y, to_y - y)
+
+  (dx, dy) = (if x < to_x { 1 } else { -1 }, if y < to_y { 1 } else { -1 })
+  @covers(x, y) == @covers(to_x, to_y)
+    and ((x == to_x and y == to_y)
+      or (x != to_x
+        and (@joins_directly(x + dx, y, to_x, to_y) or @joins_directly(x, y, to_x - dx, to_y)))
+      or (y != to_y
+        and (@joins_directly(x, y + dy, to_x, to_y) or @joins_directly(x, y, to_x, to_y - dy))))
+}
+
 spec fn Region.has_corner(self, space: Space, way: Corner, x: Int, y: Int) -> Bool {
   @covers(x, y) == space.is_filled and @is_corner(x, y, way.dx, way.dy)
 }

@@ -2,7 +2,8 @@
 
 import ./regions {
   Rect, Region, Window, are_apart, is_on_grid, max_coordinate, count_pieces, count_rectangle,
-  cells_share_their_tile, same_cells_same_region,
+  cells_share_their_tile, same_cells_same_region, nearby_cells_are_joined,
+  passing_cell_is_not_crowded, is_crowded,
 }
 
 pub proof fn same_cells_have_identical_rects(a: Region, b: Region) {
@@ -130,6 +131,61 @@ pub fn split_two_nets(a: Region, b: Region) -> List<Region> {
   }
 
   pieces
+}
+
+// If a layer passes, any two of its cells that are within the margins are joined by metal with no
+// detour, so it has no near miss anywhere.
+pub fn passes_spacing(layer: Region, horizontal: Int, vertical: Int) -> Bool {
+  claim succeeds == (horizontal >= 0 and vertical >= 0)
+  claim every x: Int, y: Int, to_x: Int, to_y: Int {
+    if succeeds
+        and result
+        and layer.covers(x, y)
+        and layer.covers(to_x, to_y)
+        and Window.around(x, y, horizontal, vertical).has(to_x, to_y) {
+      layer.joins_directly(x, y, to_x, to_y)
+    }
+  } by {
+    nearby_cells_are_joined(layer, x, y, to_x, to_y, horizontal, vertical)
+  }
+
+  layer.narrow_gaps(horizontal, vertical).is_empty()
+    and layer.close_corners(horizontal, vertical).is_empty()
+}
+
+// The same goes for the clear space, so metal is never pinched between two clear cells.
+pub fn passes_width(layer: Region, horizontal: Int, vertical: Int) -> Bool {
+  claim succeeds == (horizontal >= 0 and vertical >= 0)
+  claim every x: Int, y: Int, to_x: Int, to_y: Int {
+    if succeeds
+        and result
+        and not layer.covers(x, y)
+        and not layer.covers(to_x, to_y)
+        and Window.around(x, y, horizontal, vertical).has(to_x, to_y) {
+      layer.joins_directly(x, y, to_x, to_y)
+    }
+  } by {
+    nearby_cells_are_joined(layer, x, y, to_x, to_y, horizontal, vertical)
+  }
+
+  layer.narrow_parts(horizontal, vertical).is_empty()
+    and layer.thin_joints(horizontal, vertical).is_empty()
+}
+
+// A layer that has no narrow gaps and no close corners has no crowded cells either.
+pub fn passing_layer_is_not_crowded(layer: Region, horizontal: Int, vertical: Int) -> Bool {
+  claim if horizontal >= 0 and vertical >= 0 { succeeds and result }
+
+  if not (layer.narrow_gaps(horizontal, vertical).is_empty()
+      and layer.close_corners(horizontal, vertical).is_empty()) {
+    return true
+  }
+
+  prove every x: Int, y: Int { not is_crowded(layer.pieces(), x, y, horizontal, vertical) } by {
+    passing_cell_is_not_crowded(layer, layer.pieces(), x, y, horizontal, vertical)
+  }
+
+  layer.crowded_cells(horizontal, vertical).is_empty()
 }
 
 // Rounding out never loses a cell, which would leave stale pixels on the screen.
