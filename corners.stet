@@ -99,18 +99,11 @@ fn Region.corners(self, way: Corner, space: Space) -> List<Rect> {
 
   var cells = List<Rect>()
   for at, band in @bands {
-    invariant are_cells(cells)
     invariant every x: Int, y: Int {
       any_has(cells, x, y) == (y < @gap_start(at) and @has_corner(space, way, x, y))
     }
 
     line = if way.is_bottom { Int(band.bottom) - 1 } else { band.top }
-    prove every x: Int, y: Int {
-      if @gap_start(at) <= y < band.bottom and @has_corner(space, way, x, y) { y == line }
-    } by {
-      corner_is_on_outer_line(self, at, space, way, x, y)
-    }
-
     add_corners(@row(band), line, @row_at(line + way.dy), way, space, edit cells)
   }
 
@@ -138,28 +131,11 @@ fn add_corners(
           and rows.covers(beyond, x) != space.is_filled))
   }
 
-  for at, span in row {
-    invariant are_cells(cells)
-    invariant every x: Int, y: Int {
-      any_has(cells, x, y)
-        == (any_has(old cells, x, y)
-          or (y == line
-            and rows.covers(beyond, x) != space.is_filled
-            and any done in row[..at] { x == corner_column(done, way, space) }))
-    }
-
+  for span in row {
     column = corner_column(span, way, space)
     if rows.has(beyond, column) != space.is_filled {
       cells.push(Rect { left: column, top: line, right: column + 1, bottom: line + 1 })
     }
-  }
-
-  prove every x: Int {
-    (any span in row { x == corner_column(span, way, space) })
-      == (rows.covers(row, x) == space.is_filled
-        and rows.covers(row, x + way.dx) != space.is_filled)
-  } by {
-    row_changes_at_span_ends(row, way, space, x)
   }
 }
 
@@ -234,12 +210,7 @@ fn cells_in_view(cells: [Rect], views: [Rect]) -> List<Rect> {
   var (seen, unseen) = split_by_lines(cells, barred_lines(parts, columns))
   if cells.size == 1 or parts.all(part => is_bar(part, columns)) { return seen }
 
-  spec with_bars = parts
   parts.retain(part => not is_bar(part, columns))
-  prove every x: Int, y: Int {
-    if any_has(unseen, x, y) { any_has(parts, x, y) == any_has(with_bars, x, y) }
-  }
-
   half = unseen.size / 2
   seen.append(cells_in_view(unseen[..half], parts))
   seen.append(cells_in_view(unseen[half..], parts))

@@ -157,17 +157,8 @@ fn deal_spans(row: [Span], owners: [Size], edit shares: List<List<Span>>) {
   }
 
   for at, span in row {
-    invariant shares.size == (old shares).size
-    invariant every k, share in shares {
-      rows.is_canonical(share) and (share.is_empty() or owners.has(k))
-    }
-
     invariant every share in shares {
       every dealt in share { at > 0 and dealt.right <= row[at - 1].right }
-    }
-
-    invariant every k, share in shares {
-      every x: Int { rows.covers(share, x) == owns_column(row, owners, at, k, x) }
     }
 
     shares[owners[at]].push(span)
@@ -199,14 +190,11 @@ fn add_shares(
     }
   }
 
-  for at, owner in owners {
-    invariant pieces.size == (old pieces).size and shares.size == pieces.size
-    invariant every done in owners[..at] { shares[done].is_empty() }
+  for owner in owners {
     invariant every k, share in shares {
       share.is_empty() or (share == (old shares)[k] and pieces[k].ends_by(band.top))
     }
 
-    invariant every piece in pieces { piece.ends_by(band.bottom) }
     invariant every k, piece in pieces {
       every x: Int, y: Int {
         piece.covers(x, y)

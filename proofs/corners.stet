@@ -2,43 +2,6 @@
 
 part of regions
 
-// A corner differs from a neighbor on its own line, so it's in a band. It also differs from one on
-// the next line, so that isn't in the same band.
-proof fn corner_is_on_outer_line(
-  region: Region,
-  at: Int,
-  space: Space,
-  way: Corner,
-  x: Int,
-  y: Int,
-) {
-  require 0 <= at < region.bands.size
-
-  spec band = region.bands[at]
-
-  require region.gap_start(at) <= y < band.bottom and region.has_corner(space, way, x, y)
-
-  claim y == if way.is_bottom { band.bottom - 1 } else { band.top }
-
-  prove band.top <= y
-  prove every line in band.top..band.bottom {
-    region.covers(x, line) == rows.covers(region.row(band), x)
-  }
-}
-
-proof fn row_changes_at_span_ends(row: [Span], way: Corner, space: Space, x: Int) {
-  require rows.is_canonical(row)
-  claim (any span in row { x == corner_column(span, way, space) })
-    == (rows.covers(row, x) == space.is_filled and rows.covers(row, x + way.dx) != space.is_filled)
-
-  prove every span in row {
-    rows.covers(row, span.left)
-      and rows.covers(row, span.right - 1)
-      and not rows.covers(row, span.left - 1)
-      and not rows.covers(row, span.right)
-  }
-}
-
 // `others` are the corners that point the opposite way.
 proof fn facing_corners_are_seen(
   region: Region,
@@ -72,17 +35,11 @@ proof fn facing_corners_are_seen(
       == (region.has_corner(space, way, x, y)
         and region.has_corner(space, back, other_x, other_y)
         and back.sees(other_x, other_y, x, y, horizontal, vertical))
-  } by {
-    cases way
   }
 
   if others.first_where(other => back.sees(other.left, other.top, x, y, horizontal, vertical))
       is some(found) {
     prove found.has(found.left, found.top) and any_has(others, found.left, found.top)
-    prove region.has_corner(space, back, found.left, found.top)
-    prove if region.has_corner(space, way, x, y) {
-      region.are_facing(x, y, found.left, found.top, horizontal, vertical)
-    }
   }
 }
 
@@ -131,16 +88,9 @@ internal proof fn nearby_cells_are_joined(
   } else if y != to_y and region.covers(to_x, to_y - dy) == is_filled {
     nearby_cells_are_joined(region, x, y, to_x, to_y - dy, horizontal, vertical)
   } else if x != to_x and y != to_y {
-    prove region.are_facing(x, y, to_x, to_y, horizontal, vertical)
     prove region.faces_a_corner(x, y, horizontal, vertical)
   } else if x != to_x or y != to_y {
     (next_x, next_y) = if x != to_x { (x + dx, y) } else { (x, y + dy) }
-    prove every window: Window {
-      if window.is_sized(horizontal, vertical) and window.has(next_x, next_y) {
-        window.has(x, y) or window.has(to_x, to_y)
-      }
-    }
-
     prove if is_filled {
       not region.has_room_outside(next_x, next_y, horizontal, vertical)
     } else {
