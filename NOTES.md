@@ -13,14 +13,14 @@ None.
 5. Growing a region adds every cell within my margins, and no other.
 6. A coordinate never wraps around or gets clipped. What doesn't fit is refused, and what fits isn't.
 7. If my input and my answer are both small, building, combining or growing is never quadratic in time
-   or memory.
+   or memory. README.md names the shapes that make a large answer from few rectangles.
 8. Shrinking, narrow parts, narrow gaps, crowded cells, close corners and thin joints give just the
    cells that I'd get by going cell by cell, right up to the grid's edges. Everything beyond the grid
    is clear space, and none of them is refused for overflow.
 9. Every cell of my region is in exactly one piece, and no other cell is in any. Each piece is connected
    and not empty, and no two share a side.
 10. Splitting into pieces is never quadratic in time or memory. If shrinking or a check can be, on a
-    small region with a small answer, README.md names the shape.
+    small region with a small answer, README.md leads with the condition, and names the shape.
 11. Rounding out keeps every cell of my region.
 12. What's rounded out is made of whole tiles, and each of them has a cell of my region. So rounding it
     out again to the same size changes nothing.

@@ -135,7 +135,10 @@ from the grid's edge, and that edge isn't the wall of a gap.
 
 ## Speed
 Testing a point takes two binary searches, and locating a rectangle takes one for each band that it
-crosses. Combining regions is one sweep down both, which skips what can't change the answer.
+crosses. Combining regions is one sweep down both, which skips what can't change the answer. So
+when you intersect a net with a layer, in either order, or subtract the layer from it, each gap
+between the net's lines costs one search, however far apart its parts are.
+
 bench/main.stet measured these on one core, with a layout of 100,000 scattered wires, which makes
 7.7 million rectangles of about 8 bytes each:
 
@@ -146,24 +149,58 @@ bench/main.stet measured these on one core, with a layout of 100,000 scattered w
 | Moving it, and growing it by 10 | 0.04 s, 0.9 s |
 | Rounding it out to 16 by 16, and to 2 by 2 | 0.7 s, 0.9 s |
 | Testing a point, locating a wire, and intersecting with a wire | 1 µs, 15 µs, 30 µs |
-| Splitting it into its 81,000 pieces, and shrinking it by 3 | 0.7 s, 1.5 s |
-| Finding its narrow parts, narrow gaps or crowded cells at 3 and 3 | 1.5 to 3 s |
+| Splitting it into its 81,000 pieces, and shrinking it by 3 | 0.2 s, 1.5 s |
+| Finding its narrow parts, narrow gaps or crowded cells at 3 and 3 | 1 to 3 s |
+| Finding its close corners or thin joints at 3 and 3 | 0.5 to 0.8 s |
 
-On 100,000 wires in neat rows, each of those last five calls takes under 0.1 s.
+On 100,000 wires in neat rows, each call in those last three rows takes under 0.5 s.
 
-Crossing stripes give quadratically many rectangles. But building, combining and growing only pay
-for crossings that show in the answer, whatever order the rectangles come in. So does shrinking, and
-splitting into pieces is never quadratic. Rounding out costs about as much as building a region from
-the same number of rectangles, however many tiles they cover.
+Building, combining and growing only pay for crossings that show in the answer, whatever order the
+rectangles come in, and so does shrinking. Rounding out costs about as much as building a region from
+the same number of rectangles, however many tiles they cover. Splitting into pieces is never
+quadratic, and nor are `close_corners` and `thin_joints`, at any margins.
 
-**`narrow_parts`, `narrow_gaps` and `crowded_cells` can be quadratic** in time and memory, even on a
-small region with an empty answer. The shape is **a diagonal of dots, checked with a tall, thin
-rectangle**, or for `narrow_parts`, a diagonal of holes in a plate. Each dot stretches into a streak, and
-each streak's ends cut all the others. 10,000 dots at a width of 0 and a height of 10,000 take 3 to 5 s
-and up to 0.8 GB. The same goes for any shape with many parts side by side, further apart than the
-width or horizontal margin, and many different tops and bottoms within the height or vertical margin,
-such as a comb above a staircase. The work is at most about the number of rectangles times the number
-of bands that the height spans, so a small height is cheap at any width.
+### Shapes that have quadratically many rectangles
+Crossing stripes do, and so do **long upright wires that start or end on many different lines, even
+if none cross.** Bands are horizontal, so each wire's top and bottom cut every wire beside it.
+Building 20,000 staggered wires that are 100,000 long makes 200 million rectangles, and takes 13 s
+and 2.8 GB.
+
+**For such a layer, swap x and y.** Build it from `Rect(top, left, bottom, right)`, swap each call's
+two numbers, and swap the answers' rectangles back. The same wires then make 20,000 rectangles, in
+0.15 s.
+
+### When a check is quadratic
+**`narrow_parts`, `narrow_gaps` and `crowded_cells` can be quadratic when many parts lie side by side,
+and have many different tops and bottoms within the height or vertical margin that you check.** Each
+part is stretched by that height, and its ends then cut all the others. The parts can be dots, teeth
+or holes, and any distance apart. The rectangle that you check with needn't be tall or thin, and the
+layer and the answer can both be small.
+
+To check your layer, find the most different tops that its `rects()` have within any run of that many
+lines, and multiply that by its `rect_count()`. At worst, a check takes about 16 bytes times that
+product, and 1 to 2 s for every 10 million of it. So a small height is cheap at any width.
+
+| Layer | Check | Product | Cost |
+|-|-|-|-|
+| 10,000 dots at (30000i, i) | `narrow_gaps(10_000, 10_000)` | 100 million | 10 to 17 s, 1.6 GB |
+| The same | `narrow_gaps(10_000, 100)` | 1 million | 0.1 s, 24 MB |
+| 10,000 dots at (2i, 2i) | `narrow_gaps(0, 10_000)` | 50 million | 5 s, 0.6 GB |
+
+### Memory for pieces and crowded cells
+A region takes 8 bytes for each rectangle, and 24 for each band. On top of that:
+- `pieces` needs about 16 bytes for each rectangle, 200 for each piece, and 24 for each band of each
+  piece, counting its answer.
+- `crowded_cells` finds the pieces, and then grows them. At small margins, allow 35 bytes for each
+  rectangle and up to 450 for each piece. Allow 80 to 200 for each rectangle if one piece has millions
+  of holes or steps. A large vertical margin can take more, as above.
+
+| Layer | Peak of a program that builds it | And calls `pieces()` | Or `crowded_cells(3, 3)` |
+|-|-|-|-|
+| The layout above | 140 MB | 200 MB | 200 MB |
+| 20,000 upright wires, in 10 million rectangles | 150 MB | 260 MB | 360 MB |
+| A mesh with 4 million holes | 35 MB | 120 MB | 340 MB |
+| 2.25 million dots | 20 MB | 460 MB | 460 MB |
 
 ## What's proved
 For every input, unless memory runs out:
@@ -180,8 +217,13 @@ For every input, unless memory runs out:
 - `rounded_out` keeps every cell, and gives just the whole tiles that have one. Rounding its answer
   out again to the same size is never refused, and changes nothing. It's refused as `:inverted` exactly
   when a size is negative, and otherwise as `:overflow` exactly when one of those tiles leaves the grid.
-- `shrunk`, `narrow_parts`, `narrow_gaps` and `crowded_cells` give just the cells described under
-  Calls, right up to the grid's edges. They're refused exactly when a margin or a size is negative.
+- `shrunk`, `narrow_parts`, `narrow_gaps`, `crowded_cells`, `close_corners` and `thin_joints` give just
+  the cells described under Calls, right up to the grid's edges. They're refused exactly when a margin
+  or a size is negative.
+- If a layer has no narrow gaps and no close corners at two numbers, it has no crowded cells at them.
+  Any two of its cells within those margins are joined by a path through it that makes no detour.
+- If it has no narrow parts and no thin joints, the same goes for any two clear cells within those
+  margins, by a path through clear space.
 - Every cell of a region is in exactly one of its `pieces`, and no other cell is in any. No two pieces
   share a side, and they come in the order given under Calls. Each is connected, and none is empty.
 - A rectangle, a move or a growth is refused exactly when an edge wouldn't fit, or a size or a margin
@@ -191,13 +233,14 @@ For every input, unless memory runs out:
 - No call panics or runs forever.
 
 Where the proofs stop:
-- Empty answers from the checks don't prove that a layer is wide enough and far enough apart
-  everywhere. They can miss the two kinds of corner named under Checking a layer.
+- The checks measure columns and lines separately, and not distances along a diagonal.
 - The edges of a `Rect { … }` that you write yourself are checked at run time, and a bad one panics.
 - The refusals' messages, and the values of `min_coordinate` and `max_coordinate`, are only tested.
 - No limit on time or memory is proved. It's only tested that large shapes with small answers stay
-  cheap: ladders, combs and a layer of wires in tests/large.tests, and hidden crossings, many pieces
-  and many tiles in tests/cost.tests. The times and sizes under Speed are only measured.
+  cheap: ladders, combs and a layer of wires in tests/large.tests, and hidden crossings, many pieces,
+  many tiles, many corners and far-apart pads in tests/cost.tests. That file also limits the memory
+  for pieces and crowded cells, and test/peak_memory.stet keeps the 20,000 upright wires under 400 MB.
+  The other times and sizes under Speed are only measured.
 
 The tests also compare the operations with a plain set of cells (tests/model.tests), on generated
 shapes near the origin and against the grid's edges. Combining, searching and measuring are compared

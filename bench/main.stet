@@ -42,6 +42,10 @@ fn time_layout() {
   time("clip 1,000 rectangles to the layout", () => {
     probes[..1000].sum(probe => Region.of(probe).intersection(a).rect_count())
   })
+
+  time("clip them two at a time", () => {
+    probes[..1000].chunks(2).list().sum(net => Region.of_all(net).intersection(a).rect_count())
+  })
 }
 
 fn time_checks() {
@@ -51,6 +55,8 @@ fn time_checks() {
   time("find its narrow parts at 3 by 3", () => layer.narrow_parts(3, 3).rect_count())
   time("find its narrow gaps", () => layer.narrow_gaps(3, 3).rect_count())
   time("find its crowded cells", () => layer.crowded_cells(3, 3).rect_count())
+  time("find its close corners", () => layer.close_corners(3, 3).rect_count())
+  time("find its thin joints", () => layer.thin_joints(3, 3).rect_count())
 
   // These are quadratic, as README.md warns, though their answers are empty.
   dots = Region.of_all(List.filled_by(10_000, i => Rect.sized(2 * i, 2 * i, 1, 1)))
@@ -58,6 +64,8 @@ fn time_checks() {
   time("tall narrow parts, 10,000 diagonal holes", () => plate.narrow_parts(0, 10_000).rect_count())
   time("tall narrow gaps, 10,000 diagonal dots", () => dots.narrow_gaps(0, 10_000).rect_count())
   time("tall crowded cells, 10,000 diagonal dots", () => dots.crowded_cells(0, 10_000).rect_count())
+  far = Region.of_all(List.filled_by(10_000, i => Rect.sized(30_000 * i, i, 1, 1)))
+  time("square narrow gaps, 10,000 far dots", () => far.narrow_gaps(10_000, 10_000).rect_count())
 }
 
 fn time_repainting() {
