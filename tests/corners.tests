@@ -78,6 +78,25 @@ test "pads that touch at a point fail both checks, unless a margin is 0" {
   expect pads.thin_joints(h, v).is_empty()
 }
 
+test "a dot is a close corner just when both margins reach another on a diagonal" {
+  near = cells([(0, 0), (4, 0), (2, 2)])
+  dots = near.union(cells([(9, 9)]))
+  expect dots.close_corners(2, 2) == near
+  expect dots.close_corners(7, 6) == near
+  expect dots.close_corners(7, 7) == dots
+  expect dots.close_corners(1, 9).is_empty()
+  for (h, v) in [(2, 2), (7, 6), (7, 7), (1, 9)] { expect dots.thin_joints(h, v).is_empty() }
+}
+
+test "a plate has a thin joint between two holes" {
+  holes = Region.of_all([Rect(2, 2, 5, 5), Rect(7, 6, 10, 9)])
+  plate = Region.of(Rect(0, 0, 12, 12)).difference(holes)
+  expect plate.thin_joints(3, 2) == cells([(4, 4), (7, 6)])
+  expect plate.thin_joints(2, 2).is_empty()
+  expect plate.thin_joints(3, 1).is_empty()
+  for (h, v) in [(3, 2), (2, 2), (3, 1)] { expect plate.close_corners(h, v).is_empty() }
+}
+
 test "both checks refuse a negative margin, even for an empty region" {
   region = each(Region.of_all([Rect(0, 0, 4, 4), Rect(4, 4, 8, 8)]), Region.empty())
   margin = each(-1, Int.min_value())

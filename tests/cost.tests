@@ -9,8 +9,8 @@ const n = 20_000
 
 // Both limits are at least twice what any call here needs, and well below what n * n would. A
 // test counts CPU time in steps, so a slow machine makes no difference.
-fn cheaply<T: Copy + Owned, E: Copy>(work: concurrent fn() -> T fails E) -> T {
-  tasks.isolated(limits: tasks.Limits { cpu: :total(4s), memory: 128 << 20 }, work)
+fn cheaply<T: Copy + Owned, E: Copy>(work: concurrent fn() -> T fails E, cpu: Duration = 4s) -> T {
+  tasks.isolated(limits: tasks.Limits { cpu: :total(cpu), memory: 128 << 20 }, work)
 }
 
 // Visits each of 0..n once, in a scattered order.
@@ -373,4 +373,22 @@ test "corners are checked cheaply on a diagonal, whether all pairs of its dots a
   expect cheaply(() => dots.close_corners(29_999, n)).is_empty()
   expect cheaply(() => dots.close_corners(30_000, n)) == dots
   expect cheaply(() => dots.close_corners(Int.max_value(), n)) == dots
+}
+
+// That is ten times n, so halving their columns takes up to 5s of steps.
+test "corners are checked cheaply on a diagonal of 200,000 dots" {
+  set_time_limit(120s)
+  dots = Region.of_all(List.filled_by(200_000, i => Rect.sized(2 * i, 2 * i, 1, 1)))
+  expect cheaply(() => dots.close_corners(2, 2), cpu: 10s) == dots
+  expect cheaply(() => dots.close_corners(Int.max_value(), Int.max_value()), cpu: 10s) == dots
+  expect cheaply(() => dots.close_corners(1, Int.max_value()), cpu: 10s).is_empty()
+  expect cheaply(() => dots.thin_joints(2, 2)).is_empty()
+}
+
+test "corners are checked cheaply on 200,000 dots in just two columns" {
+  set_time_limit(120s)
+  dots = Region.of_all(List.filled_by(200_000, i => Rect.sized(2 * (i % 2), 2 * i, 1, 1)))
+  expect cheaply(() => dots.close_corners(2, 2)) == dots
+  expect cheaply(() => dots.close_corners(Int.max_value(), Int.max_value())) == dots
+  expect cheaply(() => dots.close_corners(2, 1)).is_empty()
 }
