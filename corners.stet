@@ -220,7 +220,11 @@ fn cells_in_view(cells: [Rect], views: [Rect]) -> List<Rect> {
 // The cells that are on these lines, and those that aren't.
 fn split_by_lines(cells: [Rect], lines: [Span]) -> (List<Rect>, List<Rect>) {
   proved require are_cells(cells) and rows.is_canonical(lines)
-  claim are_cells(result.1) and result.1.size <= cells.size
+
+  // This limits the depth of `cells_in_view`. A user's program only sees that if it's a claim by
+  // itself, and not joined to the next.
+  claim result.1.size <= cells.size
+  claim are_cells(result.1)
   claim every x: Int, y: Int {
     any_has(result.0, x, y) == (any_has(cells, x, y) and rows.covers(lines, y))
       and any_has(result.1, x, y) == (any_has(cells, x, y) and not rows.covers(lines, y))
