@@ -33,6 +33,10 @@ None.
     them either.
 17. The work of finding close corners and thin joints follows the number of rectangles, never the
     number of cells or of pairs of corners.
+18. Adding the package to a new program passes, with no error. README.md's examples then print what it
+    shows, and can be released.
+19. No call panics, runs out of stack or runs forever. If my code says `must not panic`, no call gets
+    it a warning about recursion or the stack.
 
 ## Other rules
 - The grid's last column and line are at `max_coordinate - 1`, since a high edge has to fit too.

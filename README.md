@@ -230,11 +230,13 @@ For every input, unless memory runs out:
   is negative.
 - Every refused call gets the `Refusal` given under Calls. If a size or a margin is negative and an
   edge would overflow too, it's refused for being negative.
-- No call panics or runs forever.
+- No call panics, runs out of stack or runs forever.
 
 Where the proofs stop:
 - The checks measure columns and lines separately, and not distances along a diagonal.
 - The edges of a `Rect { … }` that you write yourself are checked at run time, and a bad one panics.
+- If your own code says `must not panic`, Stet still warns you of unproved guards in these calls, and
+  won't release it. `must only panic explicitly` covers just your own code.
 - The refusals' messages, and the values of `min_coordinate` and `max_coordinate`, are only tested.
 - No limit on time or memory is proved. It's only tested that large shapes with small answers stay
   cheap: ladders, combs and a layer of wires in tests/large.tests, and hidden crossings, many pieces,
@@ -245,3 +247,11 @@ Where the proofs stop:
 The tests also compare the operations with a plain set of cells (tests/model.tests), on generated
 shapes near the origin and against the grid's edges. Combining, searching and measuring are compared
 on shapes that are stretched over the whole grid too.
+
+## Changing the package
+A user's program checks the package's `must not panic` again, with less help from its claims. So
+`stet prove` can pass here on a package that can't be added. Run all of these, from this folder:
+- `stet prove --thorough`
+- `stet test --thorough --scripts`, whose test/new_program.sh adds the package to a new program
+- `slow/callers.sh`, which releases and runs the examples above in a new program, and checks that no
+  call warns code under `must not panic` about the stack. Add any new call to its list.
