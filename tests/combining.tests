@@ -1,5 +1,6 @@
 import regions { Rect, Region, max_coordinate, min_coordinate }
 import ./model { Cells, Patch, Stroke, canonical_rects, cells_of, draw }
+import ./shapes { whole_grid }
 
 test "a hole splits a rectangle into three bands" {
   frame = Region.of(Rect(0, 0, 9, 9)).difference(Region.of(Rect(3, 3, 6, 6)))
@@ -18,7 +19,7 @@ expect Region.of(Rect(3, 0, 3, 9)) == Region.empty()
 
 test "a region can reach every edge of the grid" {
   (low, high) = (min_coordinate, max_coordinate)
-  grid = Region.of(Rect(low, low, high, high))
+  grid = whole_grid()
   corners =
     Region.of(Rect.sized(low, low, 1, 1)).union(Region.of(Rect.sized(high - 1, high - 1, 1, 1)))
   expect grid.intersection(corners) == corners

@@ -1,5 +1,6 @@
 import regions { Rect, Region, max_coordinate, min_coordinate }
 import ./model { Length, Stroke, canonical_rects, crowded_cells, draw, speckles }
+import ./shapes { letter_l, letter_u }
 
 test "crowded cells are those within the margins of another piece" (
   strokes: List<Stroke>,
@@ -14,10 +15,7 @@ test "crowded cells are those within the margins of another piece" (
   }
 }
 
-test "a piece doesn't crowd itself" {
-  region = Region.of_all([Rect(0, 0, 3, 6), Rect(5, 0, 8, 6), Rect(0, 6, 8, 9)])
-  expect region.crowded_cells(3, 3).is_empty()
-}
+test "a piece doesn't crowd itself" { expect letter_u().crowded_cells(3, 3).is_empty() }
 
 test "corners are crowded if they're within both margins" {
   region = Region.of_all([Rect(0, 0, 4, 4), Rect(5, 5, 9, 9)])
@@ -47,7 +45,7 @@ test "opposite corners of the grid are crowded just when the margins reach" {
 }
 
 test "crowded cells at a negative margin are refused, even for an empty region" {
-  region = each(Region.of_all([Rect(0, 0, 10, 4), Rect(0, 4, 4, 10)]), Region.empty())
+  region = each(letter_l(), Region.empty())
   margin = each(-1, Int.min_value())
   expect region.crowded_cells(margin, 0) fails :negative_margin
   expect region.crowded_cells(0, margin) fails :negative_margin

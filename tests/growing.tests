@@ -1,5 +1,6 @@
 import regions { Rect, Region, max_coordinate, min_coordinate }
 import ./model { Length, Stroke, canonical_rects, draw, grow }
+import ./shapes { grid }
 
 test "growing adds every cell within the margins" (
   strokes: List<Stroke>,
@@ -47,7 +48,6 @@ test "a region can grow up to each edge of the grid, and no further" {
 }
 
 test "one cell can grow to fill the grid" {
-  grid = Rect(min_coordinate, min_coordinate, max_coordinate, max_coordinate)
   expect Region.of(Rect(-1, -1, 0, 0)).grown(max_coordinate, max_coordinate).rects() == [grid]
 }
 

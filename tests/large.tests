@@ -2,6 +2,7 @@
 // out by hand.
 
 import regions { Rect, Region }
+import ./shapes { rows_of_wires }
 
 test "crossing stripes give a rectangle for each crossing" {
   n = 300
@@ -49,7 +50,7 @@ test "a wide comb is built from shuffled teeth, searched, combined and grown" {
 }
 
 test "a layer of 100,000 wires is checked, and each violation is one piece" {
-  wires = List.filled_by(100_000, i => Rect.sized(20 * (i % 100), 5 * (i / 100), 18, 2))
+  wires = rows_of_wires()
   layer = Region.of_all(wires)
   expect layer.pieces() == wires.map(wire => Region.of(wire))
   expect layer.narrow_parts(2, 2).is_empty()
@@ -62,7 +63,7 @@ test "a layer of 100,000 wires is checked, and each violation is one piece" {
 }
 
 test "a layer of 100,000 wires has close corners just when the margins reach the next row" {
-  wires = List.filled_by(100_000, i => Rect.sized(20 * (i % 100), 5 * (i / 100), 18, 2))
+  wires = rows_of_wires()
   layer = Region.of_all(wires)
   expect layer.close_corners(3, 3).is_empty()
   expect layer.thin_joints(3, 4).is_empty()

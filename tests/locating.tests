@@ -1,5 +1,6 @@
-import regions { Rect, Region, max_coordinate, min_coordinate }
+import regions { Rect, Region }
 import ./model { Stroke, draw, placement }
+import ./shapes { grid, plus_sign, whole_grid }
 
 test "a rectangle is located by its cells" (strokes: List<Stroke>, width: u8, height: u8) {
   (region, cells) = draw(strokes)
@@ -12,7 +13,7 @@ test "a rectangle is located by its cells" (strokes: List<Stroke>, width: u8, he
 }
 
 test "a rectangle can be inside several bands at once" {
-  cross = Region.of_all([Rect(3, 0, 6, 9), Rect(0, 3, 9, 6)])
+  cross = plus_sign()
   expect cross.locate(Rect(3, 0, 6, 9)) == :inside
   expect cross.locate(Rect(3, 0, 6, 10)) == :across
   expect cross.locate(Rect(0, 0, 3, 3)) == :outside
@@ -28,8 +29,7 @@ test "a rectangle whose corners are all inside can still be across a hole or a g
 expect Region.of(Rect(0, 0, 9, 9)).locate(Rect(4, 4, 4, 6)) == :outside
 
 test "the whole grid can be located" {
-  grid = Rect(min_coordinate, min_coordinate, max_coordinate, max_coordinate)
-  expect Region.of(grid).locate(grid) == :inside
+  expect whole_grid().locate(grid) == :inside
   expect Region.of(Rect(0, 0, 1, 1)).locate(grid) == :across
   expect Region.empty().locate(grid) == :outside
 }

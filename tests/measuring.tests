@@ -1,5 +1,5 @@
-import regions { Rect, Region, max_coordinate, min_coordinate }
 import ./model { Stroke, bounds, draw }
+import ./shapes { grid, whole_grid }
 
 test "the area counts the cells, and the bounds just fit them" (strokes: List<Stroke>) {
   (region, cells) = draw(strokes)
@@ -9,7 +9,6 @@ test "the area counts the cells, and the bounds just fit them" (strokes: List<St
 }
 
 test "the whole grid can be measured" {
-  grid = Rect(min_coordinate, min_coordinate, max_coordinate, max_coordinate)
-  expect Region.of(grid).bounds() == grid
-  expect Region.of(grid).area() == 18_446_744_065_119_617_025
+  expect whole_grid().bounds() == grid
+  expect whole_grid().area() == 18_446_744_065_119_617_025
 }

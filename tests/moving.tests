@@ -1,5 +1,6 @@
 import regions { Rect, Region, max_coordinate, min_coordinate }
 import ./model { Stroke, canonical_rects, draw }
+import ./shapes { plus_sign }
 
 test "every cell moves by the same amount, and can move back" (
   strokes: List<Stroke>,
@@ -13,8 +14,7 @@ test "every cell moves by the same amount, and can move back" (
 }
 
 test "a region can move up to each edge of the grid, and no further" {
-  // Its widest band is neither the first nor the last.
-  cross = Region.of_all([Rect(3, 0, 6, 9), Rect(0, 3, 9, 6)])
+  cross = plus_sign()
   (low, high) = (min_coordinate, max_coordinate)
   expect cross.moved(low, low).bounds() == Rect.sized(low, low, 9, 9)
   expect cross.moved(high - 9, high - 9).bounds() == Rect(high - 9, high - 9, high, high)

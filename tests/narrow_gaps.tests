@@ -1,5 +1,6 @@
 import regions { Rect, Region, max_coordinate, min_coordinate }
 import ./model { Length, Stroke, canonical_rects, draw, narrow_gaps, speckles }
+import ./shapes { letter_l, letter_u, whole_grid }
 
 test "narrow gaps are the cells that no clear rectangle has" (
   strokes: List<Stroke>,
@@ -15,7 +16,7 @@ test "narrow gaps are the cells that no clear rectangle has" (
 }
 
 test "the notch of a U is a narrow gap, and exactly the size passes" {
-  region = Region.of_all([Rect(0, 0, 3, 6), Rect(5, 0, 8, 6), Rect(0, 6, 8, 9)])
+  region = letter_u()
   expect region.narrow_gaps(3, 3).rects() == [Rect(3, 0, 5, 6)]
   expect region.narrow_gaps(2, 2).is_empty()
 }
@@ -41,14 +42,14 @@ test "a cross that spans the grid leaves room in all four corners" {
 test "the largest hole is narrow just when the size is larger" {
   (low, high) = (min_coordinate, max_coordinate)
   hole = Rect(low + 1, low + 1, high - 1, high - 1)
-  frame = Region.of(Rect(low, low, high, high)).difference(Region.of(hole))
+  frame = whole_grid().difference(Region.of(hole))
   expect frame.narrow_gaps(hole.width(), hole.height()).is_empty()
   expect frame.narrow_gaps(hole.width() + 1, 0).rects() == [hole]
   expect frame.narrow_gaps(0, hole.height() + 1).rects() == [hole]
 }
 
 test "narrow gaps of a negative size are refused, even for an empty region" {
-  region = each(Region.of_all([Rect(0, 0, 10, 4), Rect(0, 4, 4, 10)]), Region.empty())
+  region = each(letter_l(), Region.empty())
   size = each(-1, Int.min_value())
   expect region.narrow_gaps(size, 3) fails :inverted
   expect region.narrow_gaps(3, size) fails :inverted

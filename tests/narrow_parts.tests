@@ -1,5 +1,6 @@
 import regions { Rect, Region, max_coordinate, min_coordinate }
 import ./model { Length, Stroke, canonical_rects, draw, narrow_parts, speckles }
+import ./shapes { letter_l, whole_grid }
 
 test "narrow parts are the cells that no rectangle inside the region has" (
   strokes: List<Stroke>,
@@ -25,7 +26,7 @@ test "the neck between two pads is narrow, and exactly the size passes" {
 }
 
 test "the whole grid is narrow just when the size is larger" {
-  grid = Region.of(Rect(min_coordinate, min_coordinate, max_coordinate, max_coordinate))
+  grid = whole_grid()
   side = max_coordinate - min_coordinate
   expect grid.narrow_parts(side, side).is_empty()
 
@@ -35,7 +36,7 @@ test "the whole grid is narrow just when the size is larger" {
 }
 
 test "narrow parts of a negative size are refused, even for an empty region" {
-  region = each(Region.of_all([Rect(0, 0, 10, 4), Rect(0, 4, 4, 10)]), Region.empty())
+  region = each(letter_l(), Region.empty())
   size = each(-1, Int.min_value())
   expect region.narrow_parts(size, 3) fails :inverted
   expect region.narrow_parts(3, size) fails :inverted

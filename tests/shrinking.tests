@@ -1,7 +1,6 @@
-import regions { Rect, Region, max_coordinate, min_coordinate }
+import regions { Rect, Region, max_coordinate }
 import ./model { Stroke, canonical_rects, draw, shrink }
-
-fn letter_l() -> Region { Region.of_all([Rect(0, 0, 10, 4), Rect(0, 4, 4, 10)]) }
+import ./shapes { letter_l, whole_grid }
 
 test "shrinking keeps the cells whose margins are all in the region" (strokes: List<Stroke>) {
   (region, cells) = draw(strokes)
@@ -21,7 +20,7 @@ test "an L shrinks to a thinner L, to one arm, or to nothing" {
 }
 
 test "the whole grid shrinks to its middle cell, and then to nothing" {
-  grid = Region.of(Rect(min_coordinate, min_coordinate, max_coordinate, max_coordinate))
+  grid = whole_grid()
   expect grid.shrunk(1, 1).rects() == [Rect(-2147483647, -2147483647, 2147483646, 2147483646)]
   expect grid.shrunk(max_coordinate, max_coordinate).rects() == [Rect(-1, -1, 0, 0)]
 

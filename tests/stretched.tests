@@ -4,6 +4,7 @@
 
 import regions { Rect, Region, max_coordinate, min_coordinate }
 import ./model { Cells, Patch, Stroke, bounds, canonical_rects, draw_cells, draw_region, placement }
+import ./shapes { whole_grid }
 
 // Where the model's edges from -reach to reach lie on the grid. Thin blocks come between huge ones.
 const reach = 3
@@ -51,9 +52,8 @@ test "a huge shape and the rest of the grid are measured by their blocks" (strok
     }
   }
 
-  grid = Region.of(Rect(min_coordinate, min_coordinate, max_coordinate, max_coordinate))
   expect region.area() == area_in
-  expect grid.difference(region).area() == area_out
+  expect whole_grid().difference(region).area() == area_out
   expect region.bounds() == bounds(cells).map(stretched)
 }
 
