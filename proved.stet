@@ -1,8 +1,8 @@
 // Laws about several calls. This file is only here for its proofs, and users can't import it.
 
 import ./regions {
-  Rect, Region, Window, are_apart, is_on_grid, max_coordinate, count_pieces, count_rectangle,
-  cells_share_their_tile, same_cells_same_region, nearby_cells_are_joined,
+  Rect, Region, Window, are_apart, is_on_grid, max_coordinate, count_disjoint_union,
+  count_rectangle, cells_share_their_tile, same_cells_same_region, nearby_cells_are_joined,
   passing_cell_is_not_crowded, is_crowded,
 }
 
@@ -84,7 +84,7 @@ pub proof fn disjoint_areas_add_up(a: Region, b: Region) {
   require every x: Int, y: Int { not (a.covers(x, y) and b.covers(x, y)) }
   claim a.union(b).area() == a.area() + b.area()
 
-  count_pieces(a.union(b), a, b, max_coordinate)
+  count_disjoint_union(a.union(b), a, b, max_coordinate)
 }
 
 // What's been shrunk can always be grown back, and that never spills out of the region.

@@ -70,8 +70,8 @@ proof fn count_interval(
   if min_coordinate < end { count_interval(has, left, right, end - 1) }
 }
 
-// Each of the whole's cells is counted in just one of its two pieces.
-internal proof fn count_pieces(whole: Region, a: Region, b: Region, line: Coordinate) {
+// Each of the whole's cells is counted in just one of a and b.
+internal proof fn count_disjoint_union(whole: Region, a: Region, b: Region, line: Coordinate) {
   require every x: Int, y: Int {
     Int(whole.covers(x, y)) == Int(a.covers(x, y)) + Int(b.covers(x, y))
   }
@@ -82,7 +82,7 @@ internal proof fn count_pieces(whole: Region, a: Region, b: Region, line: Coordi
 
   if min_coordinate < line {
     y = line - 1
-    count_pieces(whole, a, b, y)
+    count_disjoint_union(whole, a, b, y)
     counts_add_up(
       range_list(min_coordinate, max_coordinate),
       x => whole.covers(x, y),

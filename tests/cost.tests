@@ -31,10 +31,10 @@ fn flipped(rect: Rect) -> Rect {
   Rect { left: rect.top, top: rect.left, right: rect.bottom, bottom: rect.right }
 }
 
-// Many small or thin pieces, with gaps between them.
+// Many small or thin rectangles, with gaps between them.
 type Texture = stripes | diagonal | scattered | ramp | ragged
 
-fn Texture.pieces(self) -> List<Rect> {
+fn Texture.rects(self) -> List<Rect> {
   List.filled_by(n, i => match self {
     :stripes => Rect(2 * i, 0, 2 * i + 1, side)
     :diagonal => Rect.sized(2 * i, 2 * i, 1, 1)
@@ -47,7 +47,7 @@ fn Texture.pieces(self) -> List<Rect> {
 // Ways to cut up the whole square.
 type Tiling = whole | strips | split_strips | nested_corners
 
-fn Tiling.pieces(self) -> List<Rect> {
+fn Tiling.rects(self) -> List<Rect> {
   match self {
     :whole => [square]
     :strips => List.filled_by(n, i => Rect.sized(2 * i, 0, 2, side))
@@ -84,7 +84,7 @@ test "a square is built cheaply, however it's cut up and whatever it hides" (
   direction: Direction,
   order: Order,
 ) {
-  var rects = upright.pieces() + sideways.pieces().map(flipped) + direction.turn(tiling.pieces())
+  var rects = upright.rects() + sideways.rects().map(flipped) + direction.turn(tiling.rects())
   order.arrange(edit rects)
   expect cheaply(() => Region.of_all(rects)).rects() == [square]
 }
@@ -92,14 +92,14 @@ test "a square is built cheaply, however it's cut up and whatever it hides" (
 // The dots grow into crossing streaks, and the bars then cover them all.
 test "dots between two bars are grown into one rectangle" {
   bars = [Rect.sized(0, -1, side, 1), Rect.sized(0, side, side, 1)]
-  region = Region.of_all(Texture.diagonal.pieces() + bars)
+  region = Region.of_all(Texture.diagonal.rects() + bars)
   expect cheaply(() => region.grown(0, side)).rects() == [Rect(0, -1 - side, side, 2 * side + 1)]
 }
 
-// Pieces that lie above the square, and have each of its columns between them.
+// Rectangles that lie above the square, and have each of its columns between them.
 type Rim = flat | zigzag | slope
 
-fn Rim.pieces(self) -> List<Rect> {
+fn Rim.rects(self) -> List<Rect> {
   List.filled_by(n, i => match self {
     :flat => Rect.sized(2 * i, -1, 2, 1)
     :zigzag => Rect.sized(2 * i, -1 - i % 2, 2, 1)
@@ -121,8 +121,8 @@ test "growing is cheap, whatever it covers up" (
   horizontal: SmallMargin,
   vertical: LargeMargin,
 ) {
-  rims = above.pieces() + below.pieces().map(mirrored)
-  region = Region.of_all(rims + texture.pieces().map(flipped))
+  rims = above.rects() + below.rects().map(mirrored)
+  region = Region.of_all(rims + texture.rects().map(flipped))
 
   // The rims grow over the whole square, and further than anything in it does.
   expected = Region.of_all(rims.map(rect => {
@@ -146,7 +146,7 @@ fn dot_pairs(is_on_stripes: Bool, height: Int) -> Region {
 
 // The wires are one band, which the vias split into thousands.
 test "vias are checked against the wires that enclose them" {
-  wires = Region.of_all(Texture.stripes.pieces())
+  wires = Region.of_all(Texture.stripes.rects())
   vias = dot_pairs(true, 1)
   expect cheaply(() => vias.difference(wires)).is_empty()
   expect cheaply(() => wires.union(vias)) == wires
@@ -186,7 +186,7 @@ test "combining is cheap wherever the answer is small" {
   block = Region.of(Rect(0, 0, each(0, n, side), side))
   is_on_stripes = each(true, false)
   dots = dot_pairs(is_on_stripes, each(1, 2))
-  stripes = Region.of_all(Texture.stripes.pieces())
+  stripes = Region.of_all(Texture.stripes.rects())
 
   plain = combination.apply(stripes, block)
   do_dots_show = is_on_stripes == combination.shows_on_stripes()
@@ -200,7 +200,7 @@ test "combining is cheap wherever the answer is small" {
 }
 
 test "any texture is split into its pieces cheaply" {
-  rects = each(Texture.all).pieces().map(flipped)
+  rects = each(Texture.all).rects().map(flipped)
   region = Region.of_all(rects)
   expect cheaply(() => region.pieces()) == rects.map(rect => Region.of(rect))
 }
@@ -208,14 +208,14 @@ test "any texture is split into its pieces cheaply" {
 // The teeth are only found to be one piece at the spine, which may come first or last.
 test "a comb is found to be one piece cheaply" {
   spine = Rect.sized(0, each(-1, n, side), side, 1)
-  comb = Region.of_all(each(Direction.all).turn(Texture.stripes.pieces() + [spine]))
+  comb = Region.of_all(each(Direction.all).turn(Texture.stripes.rects() + [spine]))
   expect cheaply(() => comb.pieces()) == [comb]
 }
 
 // The holes stretch into staggered streaks, and the two slots then eat all of those lines.
 test "shrinking is cheap, whatever it eats away" {
   slots = [Rect.sized(0, -1, side, 1), Rect.sized(0, side, side, 1)]
-  holes = Region.of_all(each(Texture.all).pieces().map(flipped) + slots)
+  holes = Region.of_all(each(Texture.all).rects().map(flipped) + slots)
   plate = Region.of(Rect(0, -3 * side, side, 4 * side)).difference(holes)
   expect cheaply(() => plate.shrunk(0, side)).rects()
     == [Rect(0, -2 * side, side, -1 - side), Rect(0, 2 * side + 1, side, 3 * side)]
@@ -225,7 +225,7 @@ test "shrinking is cheap, whatever it eats away" {
 test "the checks are cheap at a small height, whatever the width" {
   set_time_limit(120s)
   texture = each(Texture.all)
-  region = Region.of_all(texture.pieces().map(flipped))
+  region = Region.of_all(texture.rects().map(flipped))
   width = each(side, Int.max_value())
 
   // Each piece is one line high, and two lines from the next.
@@ -237,7 +237,7 @@ test "the checks are cheap at a small height, whatever the width" {
 
 test "the checks are cheap on a diagonal, however many pairs of its dots are within reach" {
   set_time_limit(120s)
-  dots = Region.of_all(Texture.diagonal.pieces())
+  dots = Region.of_all(Texture.diagonal.rects())
   plate = Region.of(square).grown(side, side).difference(dots)
   reach = each(2, n, side)
   expect cheaply(() => plate.narrow_parts(reach, reach)).is_empty()
@@ -245,12 +245,12 @@ test "the checks are cheap on a diagonal, however many pairs of its dots are wit
   expect cheaply(() => dots.crowded_cells(reach, reach)) == dots
 }
 
-// The pieces stay apart, join their neighbors or all fall into one tile.
+// The rectangles stay apart, join their neighbors or all fall into one tile.
 test "any texture is rounded out cheaply, to small tiles or large ones" {
   set_time_limit(120s)
-  pieces = each(Texture.all).pieces().map(flipped)
+  rects = each(Texture.all).rects().map(flipped)
   (width, height) = (each(1, 3, side), each(1, 3, side))
-  expected = Region.of_all(pieces.map(rect => {
+  expected = Region.of_all(rects.map(rect => {
     Rect(
       rect.left / width * width,
       rect.top / height * height,
@@ -259,7 +259,7 @@ test "any texture is rounded out cheaply, to small tiles or large ones" {
     )
   }))
 
-  region = Region.of_all(pieces)
+  region = Region.of_all(rects)
   expect cheaply(() => region.rounded_out(width, height)) == expected
 }
 
@@ -299,7 +299,7 @@ test "the lines on which a net has no cell cost next to nothing, wherever its pa
   pads: [Pad; 3],
 ) {
   set_time_limit(120s)
-  layer = Region.of_all(texture.pieces().map(flipped))
+  layer = Region.of_all(texture.rects().map(flipped))
   rects = pads.map(pad => Rect.sized(pad.x, pad.y, pad.width, pad.height))
   net = Region.of_all(rects)
 
@@ -357,7 +357,7 @@ test "splitting and finding crowded cells take a few times the layer's memory" (
 // A margin of 1 keeps the corners' views from merging, and a large one has them cross.
 test "corners are checked cheaply on any texture, at any margins" {
   set_time_limit(120s)
-  region = Region.of_all(each(Texture.all).pieces().map(flipped))
+  region = Region.of_all(each(Texture.all).rects().map(flipped))
   holes = Region.of(square).grown(side, side).difference(region)
   (horizontal, vertical) = each((1, n), (n, 1), (n, n), (Int.max_value(), Int.max_value()))
 
