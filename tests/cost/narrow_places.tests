@@ -1,0 +1,25 @@
+// What `narrow_parts` and `narrow_gaps` cost.
+
+import regions { Region }
+import ./large_shapes { Texture, flipped, n, side, square }
+import ./limits { cheaply }
+
+// README.md names the shape for which a large height is quadratic. No width should be.
+test "narrow parts and gaps are cheap at a small height, whatever the width" {
+  set_time_limit(120s)
+  region = Region.of_all(each(Texture.all).rects().map(flipped))
+  width = each(side, Int.max_value())
+
+  // Each piece is one line high, and two lines from the next.
+  expect cheaply(() => region.narrow_parts(width, 2)) == region
+  expect cheaply(() => region.narrow_gaps(width, 1)).is_empty()
+}
+
+test "narrow parts and gaps are cheap on a diagonal, however many of its dots are within reach" {
+  set_time_limit(120s)
+  dots = Region.of_all(Texture.diagonal.rects())
+  plate = Region.of(square).grown(side, side).difference(dots)
+  reach = each(2, n, side)
+  expect cheaply(() => plate.narrow_parts(reach, reach)).is_empty()
+  expect cheaply(() => dots.narrow_gaps(reach, reach)).is_empty()
+}
