@@ -239,7 +239,7 @@ Where the proofs stop:
   won't release it. `must only panic explicitly` covers just your own code.
 - The refusals' messages, and the values of `min_coordinate` and `max_coordinate`, are only tested.
 - No limit on time or memory is proved. It's only tested that large shapes with small answers stay
-  cheap: ladders, combs and a layer of wires in tests/large.tests, and hidden crossings, many pieces,
+  cheap: ladders, combs and a layer of wires, and hidden crossings, many pieces,
   many tiles, many corners and far-apart pads in tests/cost/. That folder also limits the memory
   for pieces and crowded cells, and test/peak_memory.stet keeps the 20,000 upright wires under 400 MB.
   The other times and sizes under Speed are only measured.

@@ -94,3 +94,14 @@ test "a region can be made again from its rectangles, in any order" (strokes: Li
   expect Region.of_all(region.rects()) == region
   expect Region.of_all(region.rects().reversed()) == region
 }
+
+test "crossing stripes give a rectangle for each crossing" {
+  n = 300
+  across = Region.of_all(List.filled_by(n, i => Rect.sized(0, 2 * i, 2 * n, 1)))
+  down = Region.of_all(List.filled_by(n, i => Rect.sized(2 * i, 0, 1, 2 * n)))
+  dots = across.intersection(down)
+  expect dots.rects() == List.filled_by(n * n, i => Rect.sized(2 * (i % n), 2 * (i / n), 1, 1))
+  expect across.union(down).area() == u64(3 * n * n)
+  expect across.difference(down) == dots.moved(1, 0)
+  expect dots.grown(1, 1).rects() == [Rect(-1, -1, 2 * n, 2 * n)]
+}

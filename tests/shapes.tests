@@ -25,9 +25,3 @@ pub fn letter_u() -> Region {
 
 // It's 9 by 9 and 3 thick, so its widest band is neither the first nor the last.
 pub fn plus_sign() -> Region { Region.of_all([Rect(3, 0, 6, 9), Rect(0, 3, 9, 6)]) }
-
-// 1,000 rows of 100 wires, in reading order. Each is 18 by 2, and is 2 columns from the next in its
-// row and 3 lines from the next row.
-pub fn rows_of_wires() -> List<Rect> {
-  List.filled_by(100_000, i => Rect.sized(20 * (i % 100), 5 * (i / 100), 18, 2))
-}

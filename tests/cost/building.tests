@@ -3,7 +3,9 @@
 
 import random
 import regions { Rect, Region }
-import ./large_shapes { Direction, Texture, flipped, n, scatter, side, square }
+import ./large_shapes {
+  Direction, Texture, flipped, many, n, scatter, side, square, tall_ladder, wide_comb,
+}
 import ./limits { cheaply }
 
 // Any half of these columns makes a ragged comb.
@@ -50,4 +52,9 @@ test "a square is built cheaply, however it's cut up and whatever it hides" (
   var rects = upright.rects() + sideways.rects().map(flipped) + direction.turn(tiling.rects())
   order.arrange(edit rects)
   expect cheaply(() => Region.of_all(rects)).rects() == [square]
+}
+
+test "a tall ladder and a wide comb are built cheaply from shuffled parts" {
+  expect cheaply(() => tall_ladder().rect_count()) == many
+  expect cheaply(() => wide_comb().rect_count()) == many
 }

@@ -1,7 +1,7 @@
 // What `union`, `intersection` and `difference` cost.
 
 import regions { Rect, Region }
-import ./large_shapes { Texture, flipped, n, side }
+import ./large_shapes { Texture, flipped, many, n, side, tall_ladder, wide_comb }
 import ./limits { cheaply, net_by_net }
 
 // Two dots on every other line, far apart. They're on the stripes, or one column to the right.
@@ -95,4 +95,28 @@ test "the lines on which a net has no cell cost next to nothing, wherever its pa
   expect net_by_net(() => net.intersection(layer)) == shared
   expect net_by_net(() => layer.intersection(net)) == shared
   expect net_by_net(() => net.difference(layer)) == net.difference(shared)
+}
+
+test "each line is combined with a tall ladder cheaply" {
+  ladder = tall_ladder()
+  cheaply(() => {
+    for y in 0..2 * many {
+      line = Region.of(Rect.sized(0, y, 9, 1))
+      expect line.intersection(ladder).is_empty() == (y % 2 == 1)
+      expect line.difference(ladder).is_empty() == (y % 2 == 0)
+    }
+  })
+}
+
+test "each column is combined with a wide comb cheaply, and so is another comb" {
+  comb = wide_comb()
+  cheaply(() => {
+    for x in 0..2 * many {
+      column = Region.of(Rect.sized(x, 0, 1, 9))
+      expect column.intersection(comb).is_empty() == (x % 2 == 1)
+      expect column.difference(comb).is_empty() == (x % 2 == 0)
+    }
+  })
+
+  expect cheaply(() => comb.union(comb.moved(1, 0))).rects() == [Rect(0, 0, 2 * many, 9)]
 }

@@ -1,7 +1,7 @@
 // What `close_corners` and `thin_joints` cost.
 
 import regions { Rect, Region }
-import ./large_shapes { Texture, flipped, n, side, square }
+import ./large_shapes { Texture, flipped, n, rows_of_wires, side, square }
 import ./limits { cheaply }
 
 // A margin of 1 keeps the corners' views from merging, and a large one has them cross.
@@ -41,4 +41,14 @@ test "corners are checked cheaply on 200,000 dots in just two columns" {
   expect cheaply(() => dots.close_corners(2, 2)) == dots
   expect cheaply(() => dots.close_corners(Int.max_value(), Int.max_value())) == dots
   expect cheaply(() => dots.close_corners(2, 1)).is_empty()
+}
+
+test "a layer of 100,000 wires has close corners just when the margins reach the next row" {
+  layer = Region.of_all(rows_of_wires())
+  expect cheaply(() => layer.close_corners(3, 3)).is_empty()
+  expect cheaply(() => layer.thin_joints(3, 4)).is_empty()
+
+  close = cheaply(() => layer.close_corners(3, 4))
+  expect close.area() == 395_604
+  expect close.rects()[..2] == [Rect.sized(17, 1, 1, 1), Rect.sized(20, 1, 1, 1)]
 }

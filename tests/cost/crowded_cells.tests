@@ -1,7 +1,7 @@
 // What `crowded_cells` costs. test/peak_memory.stet also limits its memory, on a much larger layer.
 
-import regions { Region }
-import ./large_shapes { Texture, WireCount, WireLength, Wiring, flipped, n, side }
+import regions { Rect, Region }
+import ./large_shapes { Texture, WireCount, WireLength, Wiring, flipped, n, rows_of_wires, side }
 import ./limits { cheaply, within_memory_of }
 
 // README.md names the shape for which a large vertical margin is quadratic. No horizontal one
@@ -32,4 +32,10 @@ test "finding crowded cells takes a few times the layer's memory" (
   set_time_limit(120s)
   layer = wiring.layer(count, 10 * length)
   expect within_memory_of(8, layer, () => layer.crowded_cells(3, 3)).is_empty()
+}
+
+test "a layer of 100,000 wires is checked cheaply, and each crowded end is one piece" {
+  layer = Region.of_all(rows_of_wires())
+  crowded = cheaply(() => layer.crowded_cells(3, 3)).pieces()
+  expect crowded.size == 198_000 and crowded[0].rects() == [Rect(17, 0, 18, 2)]
 }

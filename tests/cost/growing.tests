@@ -1,7 +1,7 @@
 // What `grown` costs.
 
 import regions { Rect, Region }
-import ./large_shapes { Texture, flipped, n, side }
+import ./large_shapes { Texture, flipped, many, n, side, tall_ladder, wide_comb }
 import ./limits { cheaply }
 
 // The dots grow into crossing streaks, and the bars then cover them all.
@@ -50,4 +50,10 @@ test "growing is cheap, whatever it covers up" (
   }))
 
   expect cheaply(() => region.grown(horizontal, vertical)) == expected
+}
+
+test "a tall ladder and a wide comb are each grown into one rectangle cheaply" {
+  (ladder, comb) = (tall_ladder(), wide_comb())
+  expect cheaply(() => ladder.grown(0, many)).rects() == [Rect(0, -many, 9, 3 * many - 1)]
+  expect cheaply(() => comb.grown(many, 0)).rects() == [Rect(-many, 0, 3 * many - 1, 9)]
 }

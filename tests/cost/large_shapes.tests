@@ -52,3 +52,23 @@ pub fn Wiring.layer(self, count: Int, length: Int) -> Region {
 
   Region.of_all(wires)
 }
+
+// 1,000 rows of 100 wires, in reading order. Each is 18 by 2, and is 2 columns from the next in its
+// row and 3 lines from the next row.
+pub fn rows_of_wires() -> List<Rect> {
+  List.filled_by(100_000, i => Rect.sized(20 * (i % 100), 5 * (i / 100), 18, 2))
+}
+
+// How many rungs the ladder has, and how many teeth the comb has. It's enough that a plain scan in
+// place of a search breaks the limit on time.
+pub const many = 250_000
+
+// A band on every other line, built from shuffled rungs.
+pub fn tall_ladder() -> Region { Region.of_all(shuffled_rungs()) }
+
+// The ladder on its side, which is one band with a very long row.
+pub fn wide_comb() -> Region { Region.of_all(shuffled_rungs().map(flipped)) }
+
+fn shuffled_rungs() -> List<Rect> {
+  List.filled_by(many, i => Rect.sized(0, 2 * (i * 7919 % many), 9, 1))
+}

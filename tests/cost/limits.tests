@@ -7,7 +7,7 @@
 import regions { Region }
 import tasks
 
-// Both limits are at least twice what any call here needs, and well below what quadratic work
+// Both limits are twice what most calls here need, or more, and well below what quadratic work
 // would. A test counts CPU time in steps, so a slow machine makes no difference.
 pub fn cheaply<T: Copy + Owned, E: Copy>(
   work: concurrent fn() -> T fails E,

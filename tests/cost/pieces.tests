@@ -1,7 +1,9 @@
 // What `pieces` costs. test/peak_memory.stet also limits its memory, on a much larger layer.
 
 import regions { Rect, Region }
-import ./large_shapes { Direction, Texture, WireCount, WireLength, Wiring, flipped, n, side }
+import ./large_shapes {
+  Direction, Texture, WireCount, WireLength, Wiring, flipped, n, rows_of_wires, side,
+}
 import ./limits { cheaply, within_memory_of }
 
 test "any texture is split into its pieces cheaply" {
@@ -36,4 +38,10 @@ test "splitting takes a few times the layer's memory" (
   layer = wiring.layer(count, 10 * length)
   pieces = within_memory_of(4, layer, () => layer.pieces().size)
   expect pieces == wiring.piece_count(count, length)
+}
+
+test "a layer of 100,000 wires is split into those wires cheaply" {
+  wires = rows_of_wires()
+  layer = Region.of_all(wires)
+  expect cheaply(() => layer.pieces()) == wires.map(wire => Region.of(wire))
 }
