@@ -9,12 +9,16 @@ part brushes
 part checking
 part combining
 part corners
+part growing
+part moving
 part pieces
 part tiles
 part uniting
 part proofs/area
 part proofs/checking
 part proofs/corners
+part proofs/growing
+part proofs/moving
 part proofs/pieces
 part proofs/regions
 part proofs/tiles
@@ -36,12 +40,6 @@ pub type Refusal = rectangle.Refusal
 
 // The lines with top <= y < bottom, which all have the row spans[start..end] of their region.
 data Band { top: i32, bottom: i32, start: Size, end: Size } where top < bottom and start < end
-
-fn Band.moved(self, dy: Int) -> Band {
-  proved require min_coordinate <= @top + dy and @bottom + dy <= max_coordinate
-
-  Band { ..self, top: i32(@top + dy), bottom: i32(@bottom + dy) }
-}
 
 fn rect_of(band: Band, span: Span) -> Rect {
   Rect { left: span.left, top: band.top, right: span.right, bottom: band.bottom }
@@ -236,175 +234,6 @@ pub fn Region.area(self) -> u64 {
   area
 }
 
-// The same shape, dx to the right and dy down. It's refused if any cell would leave the grid.
-pub fn Region.moved(self, dx: Int, dy: Int) -> Region fails Refusal {
-  claim succeeds == every x: Int, y: Int {
-    if @covers(x, y) { is_on_grid(x + dx, y + dy) }
-  }
-
-  claim if fails { fails :overflow }
-  claim if succeeds {
-    every x: Int, y: Int { result.covers(x, y) == @covers(x - dx, y - dy) }
-  }
-
-  bounds = @bounds() else return Region.empty()
-  if not bounds.can_move(dx, dy) { fail :overflow }
-  proof storage_lies_within(self, bounds, @bands.size)
-  bands = @bands.map(band => band.moved(dy))
-  spans = @spans.map(span => span.moved(dx))
-  proof moving_keeps_form(self, bands, spans, dx, dy)
-  Region { bands, spans }
-}
-
-// Adds every cell that's at most `horizontal` columns and `vertical` lines from one of the
-// region's, so corners stay square. It's refused if any of those is off the grid.
-pub fn Region.grown(self, horizontal: Int, vertical: Int) -> Region fails Refusal {
-  claim (fails :negative_margin) == (horizontal < 0 or vertical < 0)
-  claim if horizontal >= 0 and vertical >= 0 {
-    succeeds == every x: Int, y: Int {
-      if @covers(x, y) {
-        is_on_grid(x - horizontal, y - vertical) and is_on_grid(x + horizontal, y + vertical)
-      }
-    }
-  }
-
-  claim never (fails :inverted)
-  claim if succeeds {
-    every x: Int, y: Int { result.covers(x, y) == @is_near(x, y, horizontal, vertical) }
-  }
-
-  if horizontal < 0 or vertical < 0 { fail :negative_margin }
-  bounds = @bounds() else return Region.empty()
-  if not (bounds.can_move(-horizontal, -vertical) and bounds.can_move(horizontal, vertical)) {
-    fail :overflow
-  }
-
-  prove every x: Int, y: Int {
-    @is_near(x, y, horizontal, vertical)
-      == any at in 0..@bands.size { @band_reaches(at, x, y, horizontal, vertical) }
-  } by {
-    near_cells_are_reached(self, x, y, horizontal, vertical)
-  }
-
-  proof storage_lies_within(self, bounds, @bands.size)
-  if @grows_shallowly(vertical) {
-    @grown_bands(0, @bands.size, horizontal, vertical)
-  } else {
-    Region.of_all(@grown_rects(horizontal, vertical))
-  }
-}
-
-const shallow_depth = 8
-
-// Whether no line would have more than a few grown bands on it. Uniting those by halves is fastest,
-// but where many overlap, one half can be vast and then be covered by the other.
-fn Region.grows_shallowly(self, vertical: Int) -> Bool {
-  for at in shallow_depth..@bands.size {
-    gap = Int(@bands[at].top) - @bands[at - shallow_depth].bottom
-    if gap / 2 < vertical { return false }
-  }
-
-  true
-}
-
-// Grows @bands[from..to]. Grown bands overlap each other, so they're united by halves.
-fn Region.grown_bands(self, from: Size, to: Size, horizontal: Int, vertical: Int) -> Region {
-  proved require from < to <= @bands.size and horizontal >= 0 and vertical >= 0
-  proved require every band in @bands {
-    min_coordinate <= band.top - vertical and band.bottom + vertical <= max_coordinate
-  }
-
-  proved require every span in @spans {
-    min_coordinate <= span.left - horizontal and span.right + horizontal <= max_coordinate
-  }
-
-  claim every x: Int, y: Int {
-    result.covers(x, y) == any at in from..to { @band_reaches(at, x, y, horizontal, vertical) }
-  }
-
-  decreases to - from
-
-  if to - from > 1 {
-    middle = (from + to) / 2
-    upper = @grown_bands(from, middle, horizontal, vertical)
-    return upper.union(@grown_bands(middle, to, horizontal, vertical))
-  }
-
-  band = @bands[from]
-  var out = Region.empty()
-  out.add_band(
-    i32(band.top - vertical),
-    i32(band.bottom + vertical),
-    rows.grown(@row(band), horizontal),
-  )
-  out
-}
-
-// Overlapping rectangles that have just the grown region's cells. A tall shape is stored as a span
-// in each of many bands, so those are joined up again, which leaves far fewer rectangles to unite.
-fn Region.grown_rects(self, horizontal: Int, vertical: Int) -> List<Rect> {
-  proved require horizontal >= 0 and vertical >= 0
-  proved require every band in @bands {
-    min_coordinate <= band.top - vertical and band.bottom + vertical <= max_coordinate
-  }
-
-  proved require every span in @spans {
-    min_coordinate <= span.left - horizontal and span.right + horizontal <= max_coordinate
-  }
-
-  claim none_empty(result)
-  claim every x: Int, y: Int {
-    any_has(result, x, y)
-      == any at in 0..@bands.size { @band_reaches(at, x, y, horizontal, vertical) }
-  }
-
-  var finished = List<Rect>(), above = List<Rect>()
-  for count, band in @bands {
-    invariant every x: Int, y: Int {
-      (any_has(finished, x, y) or any_has(above, x, y))
-        == any at in 0..count { @band_reaches(at, x, y, horizontal, vertical) }
-    }
-
-    (top, bottom) = (band.top - vertical, band.bottom + vertical)
-    var level = rows.grown(@row(band), horizontal)
-      .map(span => Rect { left: span.left, top, right: span.right, bottom })
-    join_levels(above, edit level, edit finished)
-    above = level
-  }
-
-  finished.append(above)
-  finished
-}
-
-// Joins each rectangle of `above` to the one in `below` that continues it, or else adds it to
-// `finished`. Both levels go from left to right.
-fn join_levels(above: [Rect], edit below: List<Rect>, edit finished: List<Rect>) {
-  claim if none_empty(above) and none_empty(old below) and none_empty(old finished) {
-    none_empty(below) and none_empty(finished)
-  }
-
-  claim every x: Int, y: Int {
-    (any_has(finished, x, y) or any_has(below, x, y))
-      == (any_has(old finished, x, y) or any_has(old below, x, y) or any_has(above, x, y))
-  }
-
-  var at = 0
-  for upper in above {
-    while at < below.size and below[at].left < upper.left { at += 1 }
-    if at < below.size and continues(upper, below[at]) {
-      below[at].top = upper.top
-    } else {
-      finished.push(upper)
-    }
-  }
-}
-
-fn continues(upper: Rect, lower: Rect) -> Bool {
-  upper.left == lower.left
-    and upper.right == lower.right
-    and upper.top <= lower.top <= upper.bottom <= lower.bottom
-}
-
 fn Region.row(self, band: Band) -> [Span] {
   require band.end <= @spans.size
 
@@ -496,14 +325,6 @@ pub spec fn Region.is_near(self, x: Int, y: Int, horizontal: Int, vertical: Int)
       and -horizontal <= x - cell_x <= horizontal
       and -vertical <= y - cell_y <= vertical
   }
-}
-
-spec fn Region.band_reaches(self, at: Int, x: Int, y: Int, horizontal: Int, vertical: Int) -> Bool {
-  require 0 <= at < @bands.size
-
-  band = @bands[at]
-  band.top - vertical <= y < band.bottom + vertical
-    and any span in @row(band) { span.left - horizontal <= x < span.right + horizontal }
 }
 
 pub spec fn Region.lies_within(self, rect: Rect) -> Bool {

@@ -18,48 +18,6 @@ proof fn storage_lies_within(region: Region, rect: Rect, count: Int) {
   }
 }
 
-// Moved bands and spans meet the claims on Region, and each row has its old columns, moved.
-proof fn moving_keeps_form(region: Region, bands: [Band], spans: [Span], dx: Int, dy: Int) {
-  require rows.is_moved(region.spans, spans, dx) and bands.size == region.bands.size
-  require every i, band in region.bands {
-    bands[i].top == band.top + dy
-      and bands[i].bottom == band.bottom + dy
-      and bands[i].start == band.start
-      and bands[i].end == band.end
-  }
-
-  claim every band in bands { band.end <= spans.size }
-  claim spans.size == (bands.last()?.end else 0)
-  claim every i in 0..bands.size {
-    bands[i].start == if i == 0 { 0 } else { bands[i - 1].end }
-  }
-
-  claim every j in 0..bands.size {
-    every i in 0..j { bands[i].bottom <= bands[j].top }
-  }
-
-  claim every band in bands { rows.is_canonical(spans[band.start..band.end]) }
-  claim every i in 1..bands.size { not can_merge(spans, bands[i - 1], bands[i]) }
-  claim every band in region.bands {
-    every x: Int {
-      rows.covers(spans[band.start..band.end], x) == rows.covers(region.row(band), x - dx)
-    }
-  }
-}
-
-proof fn near_cells_are_reached(region: Region, x: Int, y: Int, horizontal: Int, vertical: Int) {
-  require horizontal >= 0 and vertical >= 0
-  claim region.is_near(x, y, horizontal, vertical)
-    == any at in 0..region.bands.size { region.band_reaches(at, x, y, horizontal, vertical) }
-
-  // The witness is the cell of the span that's nearest to (x, y).
-  prove every band in region.bands {
-    every span in region.row(band) {
-      region.covers(max(span.left, min(x, span.right - 1)), max(band.top, min(y, band.bottom - 1)))
-    }
-  }
-}
-
 proof fn band_ends_are_covered(region: Region, at: Int) {
   require 0 <= at < region.bands.size
 
