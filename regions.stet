@@ -10,6 +10,8 @@ part checking
 part combining
 part corners
 part growing
+part locating
+part measuring
 part moving
 part pieces
 part tiles
@@ -90,150 +92,6 @@ pub fn Region.of_all(rects: [Rect]) -> Region {
   unite_slice(rects, min_coordinate, max_coordinate, [])
 }
 
-pub fn Region.is_empty(self) -> Bool {
-  claim result == every x: Int, y: Int { not @covers(x, y) }
-
-  prove if @bands.first() is some(band) { @covers(@row(band)[0].left, band.top) }
-  @bands.is_empty()
-}
-
-// Whether the region has the cell at (x, y).
-pub fn Region.has(self, x: Int, y: Int) -> Bool {
-  claim result == @covers(x, y)
-
-  @bands.get(@seek(y)) is some(band) and band.top <= y and rows.has(@row(band), x)
-}
-
-// Whether a rectangle lies inside the region, outside it or across its edge. One that has no cells
-// is outside.
-pub fn Region.locate(self, rect: Rect) -> Placement {
-  claim (result == :outside) == every x: Int, y: Int {
-    if rect.has(x, y) { not @covers(x, y) }
-  }
-
-  claim (result == :inside)
-    == (not rect.is_empty() and every x: Int, y: Int {
-      if rect.has(x, y) { @covers(x, y) }
-    })
-
-  if rect.is_empty() { return :outside }
-  columns = Span { left: i32(rect.left), right: i32(rect.right) }
-  var y = i32(rect.top), at = @seek(y), is_partly_in = false, is_partly_out = false
-  while y < rect.bottom {
-    // The sweep has reached line y, and the lines above it were all inside or all outside.
-    invariant rect.top <= y and @is_position(at, y)
-    invariant (y > rect.top) == (is_partly_in or is_partly_out)
-    invariant every x: Int, line: Int {
-      if rect.has(x, line) and line < y { @covers(x, line) == is_partly_in }
-    }
-
-    decreases max_coordinate - y
-
-    (row, end) = @run_from(at, y)
-    placement = rows.locate(row, columns)
-    prove every x in rect.left..rect.right {
-      rect.has(x, y) and @covers(x, y) == rows.covers(row, x)
-    }
-
-    if placement != :outside { is_partly_in = true }
-    if placement != :inside { is_partly_out = true }
-    if is_partly_in and is_partly_out { return :across }
-    if not row.is_empty() { at += 1 }
-    y = end
-  }
-
-  if is_partly_in { :inside } else { :outside }
-}
-
-// The region's disjoint rectangles, from top to bottom and then from left to right.
-pub fn Region.rects(self) -> List<Rect> {
-  claim is_banded(result)
-  claim result.size == @rect_count()
-  claim every x: Int, y: Int {
-    @covers(x, y) == any rect in result { rect.has(x, y) }
-  }
-
-  claim every band in @bands {
-    every i in band.start..band.end { result[i] == rect_of(band, @spans[i]) }
-  }
-
-  var rects = List<Rect>()
-  rects.reserve(@spans.size)
-  for at, band in @bands {
-    invariant rects.size == if at == 0 { 0 } else { @bands[at - 1].end }
-    invariant every done in @bands[..at] {
-      done.end <= rects.size
-        and every i in done.start..done.end { rects[i] == rect_of(done, @spans[i]) }
-    }
-
-    invariant every x: Int, y: Int {
-      (any rect in rects { rect.has(x, y) })
-        == (@covers(x, y) and at > 0 and y < @bands[at - 1].bottom)
-    }
-
-    invariant every rect in rects { at > 0 and rect.bottom <= @bands[at - 1].bottom }
-
-    spec above = rects
-    row = @row(band)
-    for count, span in row {
-      invariant rects == above + row[..count].map(done => rect_of(band, done))
-
-      rects.push(rect_of(band, span))
-    }
-  }
-
-  rects
-}
-
-// The size of `rects()`, without making the list.
-pub fn Region.rect_count(self) -> Size { @spans.size }
-
-// The smallest rectangle that has all of the region's cells, or none if the region is empty.
-pub fn Region.bounds(self) -> Rect? {
-  claim (result is none) == @is_empty()
-  claim if result is some(bounds) { @lies_within(bounds) and @touches_each_edge(bounds) }
-
-  first = try @bands.first()
-  var left = @spans[first.start].left, right = @spans[first.end - 1].right
-  proof band_ends_are_covered(self, 0)
-  proof band_ends_are_covered(self, @bands.size - 1)
-  for at, band in @bands {
-    invariant left < right
-    invariant every done in @bands[..at] {
-      left <= @spans[done.start].left and @spans[done.end - 1].right <= right
-    }
-
-    invariant (any y: Int { @covers(left, y) }) and (any y: Int { @covers(right - 1, y) })
-
-    proof band_ends_are_covered(self, at)
-    left = min(left, @spans[band.start].left)
-    right = max(right, @spans[band.end - 1].right)
-  }
-
-  Rect { left, top: first.top, right, bottom: @bands[@bands.size - 1].bottom }
-}
-
-// The number of cells. The whole grid has too many for an Int.
-pub fn Region.area(self) -> u64 {
-  claim result == @cells_above(max_coordinate)
-
-  var area: u64 = 0
-  for at, band in @bands {
-    // The bands so far have all the cells above the next gap.
-    invariant area == @cells_above(@gap_start(at))
-
-    // No line has more cells than a u32 can count, which is why the sum fits.
-    invariant area <= (@gap_start(at) - min_coordinate) * u32.max_value()
-
-    proof count_gap(self, @gap_start(at), band.top)
-    proof count_band(self, at)
-    area += u64(rows.column_count(@row(band))) * u64(Int(band.bottom) - band.top)
-  }
-
-  proof count_gap(self, @gap_start(@bands.size), max_coordinate)
-  area
-}
-
 fn Region.row(self, band: Band) -> [Span] {
   require band.end <= @spans.size
 
@@ -309,15 +167,6 @@ pub spec fn Region.covers(self, x: Int, y: Int) -> Bool {
   any band in @bands { band.top <= y < band.bottom and rows.covers(@row(band), x) }
 }
 
-// The number of cells above a line, counted one at a time across the whole grid.
-pub spec fn Region.cells_above(self, line: Int) -> Int {
-  range_list(min_coordinate, line).sum(y => @cells_on(y))
-}
-
-pub spec fn Region.cells_on(self, y: Int) -> Int {
-  range_list(min_coordinate, max_coordinate).count(x => @covers(x, y))
-}
-
 // Whether the region has a cell within these margins of (x, y).
 pub spec fn Region.is_near(self, x: Int, y: Int, horizontal: Int, vertical: Int) -> Bool {
   any cell_x: Int, cell_y: Int {
@@ -327,19 +176,6 @@ pub spec fn Region.is_near(self, x: Int, y: Int, horizontal: Int, vertical: Int)
   }
 }
 
-pub spec fn Region.lies_within(self, rect: Rect) -> Bool {
-  every x: Int, y: Int {
-    if @covers(x, y) { rect.has(x, y) }
-  }
-}
-
-pub spec fn Region.touches_each_edge(self, rect: Rect) -> Bool {
-  (any y: Int { @covers(rect.left, y) })
-    and (any y: Int { @covers(rect.right - 1, y) })
-    and (any x: Int { @covers(x, rect.top) })
-    and (any x: Int { @covers(x, rect.bottom - 1) })
-}
-
 // Whether some Rect can have the cell at (x, y).
 pub spec fn is_on_grid(x: Int, y: Int) -> Bool {
   min_coordinate <= x < max_coordinate and min_coordinate <= y < max_coordinate
@@ -347,18 +183,6 @@ pub spec fn is_on_grid(x: Int, y: Int) -> Bool {
 
 spec fn none_empty(rects: [Rect]) -> Bool {
   every rect in rects { not rect.is_empty() }
-}
-
-// No rectangle is empty, and each is either below an earlier one, or level with it and after a gap.
-spec fn is_banded(rects: [Rect]) -> Bool {
-  every j, later in rects {
-    not later.is_empty() and every earlier in rects[..j] {
-      earlier.bottom <= later.top
-        or (earlier.top == later.top
-          and earlier.bottom == later.bottom
-          and earlier.right < later.left)
-    }
-  }
 }
 
 // Whether the bands before `at` are just those that end by line y.
