@@ -147,13 +147,6 @@ fn corner_column(span: Span, way: Corner, space: Space) -> Int {
   }
 }
 
-fn Region.row_at(self, y: Int) -> [Span] {
-  claim rows.is_canonical(result)
-  claim every x: Int { rows.covers(result, x) == @covers(x, y) }
-
-  if @bands.get(@seek(y)) is some(band) and band.top <= y { @row(band) } else { [] }
-}
-
 // The cells that are in view of one of the corners, which all point the same way.
 fn seen_from(
   corners: [Rect],

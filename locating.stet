@@ -6,7 +6,7 @@ part of regions
 pub fn Region.has(self, x: Int, y: Int) -> Bool {
   claim result == @covers(x, y)
 
-  @bands.get(@seek(y)) is some(band) and band.top <= y and rows.has(@row(band), x)
+  rows.has(@row_at(y), x)
 }
 
 // Whether a rectangle lies inside the region, outside it or across its edge. One that has no cells

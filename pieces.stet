@@ -251,16 +251,6 @@ spec fn Region.is_band_of(self, band: Int, at: Int) -> Bool {
   }
 }
 
-spec fn Region.spans_above(self, at: Int) -> Int {
-  require 0 <= at <= @bands.size
-
-  if at == 0 { 0 } else { @bands[at - 1].end }
-}
-
-spec fn Region.ends_by(self, line: Int) -> Bool {
-  if @bands.last() is some(last) { last.bottom <= line }
-}
-
 // Whether one of the first `count` spans has this owner, and column x.
 spec fn owns_column(row: [Span], owners: [Size], count: Int, owner: Int, x: Int) -> Bool {
   require count <= row.size and count <= owners.size

@@ -35,6 +35,13 @@ spec fn is_position(row: [Span], at: Int, x: Int) -> Bool {
   0 <= at <= row.size and every i in 0..row.size { (i < at) == (row[i].right <= x) }
 }
 
+// Where the gap before row[at] begins.
+spec fn gap_start(row: [Span], at: Int) -> Int {
+  require 0 <= at <= row.size
+
+  if at == 0 { min_coordinate } else { row[at - 1].right }
+}
+
 // If whether an operand has a cell is as in its column here, that settles the result for that cell,
 // and the other operand makes no difference.
 pub table Operation | settling_a: Bool | settling_b: Bool {

@@ -2,13 +2,6 @@
 
 part of regions
 
-// Where the gap above @bands[at] begins.
-spec fn Region.gap_start(self, at: Int) -> Int {
-  require 0 <= at <= @bands.size
-
-  if at == 0 { min_coordinate } else { @bands[at - 1].bottom }
-}
-
 // Lines that no band reaches add nothing to the count of cells.
 proof fn count_gap(region: Region, top: Int, bottom: Int) {
   require min_coordinate <= top <= bottom

@@ -30,13 +30,6 @@ proof fn span_is_shared(a: [Span], b: [Span], at: Int) {
   }
 }
 
-// Where the gap before row[at] begins.
-spec fn gap_start(row: [Span], at: Int) -> Int {
-  require 0 <= at <= row.size
-
-  if at == 0 { min_coordinate } else { row[at - 1].right }
-}
-
 // A run of covered columns adds its width to the count, and a gap adds nothing.
 proof fn count_run(row: [Span], left: Int, right: Int, is_covered: Bool) {
   require min_coordinate <= left <= right
