@@ -170,42 +170,6 @@ fn coats(pieces: [Region], brush: Brush, clip: Rect) -> Coats {
 
 // The claims above are written in terms of these definitions, which are never compiled.
 
-// A rectangle whose edges have no limits, so it can reach any distance beyond the grid.
-pub spec data Window { left: Int, top: Int, right: Int, bottom: Int }
-
-// The cells that are within these margins of (x, y).
-pub spec fn Window.around(x: Int, y: Int, horizontal: Int, vertical: Int) -> Window {
-  Window {
-    left: x - horizontal,
-    top: y - vertical,
-    right: x + horizontal + 1,
-    bottom: y + vertical + 1,
-  }
-}
-
-pub spec fn Window.has(self, x: Int, y: Int) -> Bool { @left <= x < @right and @top <= y < @bottom }
-
-pub spec fn Window.is_sized(self, width: Int, height: Int) -> Bool {
-  @right - @left == max(width, 1) and @bottom - @top == max(height, 1)
-}
-
-// Whether the region has all of a window's cells. `every` only goes as far as an Int does, so this
-// says itself that the window is on the grid.
-pub spec fn Region.fills(self, window: Window) -> Bool {
-  is_on_grid(window.left, window.top)
-    and is_on_grid(window.right - 1, window.bottom - 1)
-    and every x: Int, y: Int {
-      if window.has(x, y) { @covers(x, y) }
-    }
-}
-
-// Whether the region has none of a window's cells.
-pub spec fn Region.avoids(self, window: Window) -> Bool {
-  every x: Int, y: Int {
-    if window.has(x, y) { not @covers(x, y) }
-  }
-}
-
 // Whether (x, y) is in a rectangle of this size that's wholly inside the region.
 pub spec fn Region.has_room_inside(self, x: Int, y: Int, width: Int, height: Int) -> Bool {
   any window: Window {

@@ -17,6 +17,7 @@ part moving
 part pieces
 part tiles
 part uniting
+part windows
 part proofs/area
 part proofs/bands
 part proofs/checking

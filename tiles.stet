@@ -53,27 +53,6 @@ fn tiles_under(rect: Rect, width: Int, height: Int) -> Rect fails Refusal {
 
 // The claims above are written in terms of these definitions, which are never compiled.
 
-// The tile of this size that has the cell at (x, y). It may reach beyond the grid.
-pub spec fn Window.tile_at(x: Int, y: Int, width: Int, height: Int) -> Window {
-  (columns, lines) = (max(width, 1), max(height, 1))
-  (left, top) = (tile_start(x, columns), tile_start(y, lines))
-  Window { left, top, right: left + columns, bottom: top + lines }
-}
-
-// The last multiple of the size that isn't past a column or a line.
-spec fn tile_start(position: Int, size: Int) -> Int {
-  opaque
-
-  require size > 0
-  claim result <= position < result + size
-
-  position.floor_div(size) * size
-}
-
-pub spec fn Window.fits_grid(self) -> Bool {
-  is_on_grid(@left, @top) and is_on_grid(@right - 1, @bottom - 1)
-}
-
 spec fn corner_tiles_fit(rect: Rect, width: Int, height: Int) -> Bool {
   Window.tile_at(rect.left, rect.top, width, height).fits_grid()
     and Window.tile_at(rect.right - 1, rect.bottom - 1, width, height).fits_grid()

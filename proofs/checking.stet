@@ -31,10 +31,6 @@ proof fn strokes_paint(
   }
 }
 
-spec fn Window.lies_within(self, rect: Rect) -> Bool {
-  rect.left <= @left and @right <= rect.right and rect.top <= @top and @bottom <= rect.bottom
-}
-
 proof fn filled_window_is_in_bounds(region: Region, bounds: Rect, window: Window) {
   require region.lies_within(bounds) and window.left < window.right and window.top < window.bottom
   require region.fills(window)
@@ -159,10 +155,6 @@ proof fn corners_find_all_room(
     away = Window.sized(left, top, width, height)
     prove away.is_sized(width, height) and away.has(x, y) and region.avoids(away)
   }
-}
-
-spec fn Window.sized(left: Int, top: Int, width: Int, height: Int) -> Window {
-  Window { left, top, right: left + max(width, 1), bottom: top + max(height, 1) }
 }
 
 proof fn some_corner_finds_room(

@@ -70,10 +70,6 @@ proof fn blocks_have_the_tiles(
   }
 }
 
-spec fn Window.overlaps(self, rect: Rect) -> Bool {
-  rect.left < @right and @left < rect.right and rect.top < @bottom and @top < rect.bottom
-}
-
 pub proof fn cells_share_their_tile(x: Int, y: Int, width: Int, height: Int) {
   spec tile = Window.tile_at(x, y, width, height)
   claim tile.has(x, y)
