@@ -46,14 +46,6 @@ fn Brush.stroke(self, anchors: Rect, clip: Rect) -> Rect {
   }
 }
 
-// The nearest edge to `edge + offset` from `low` to `high`. That sum itself may not fit in an Int.
-fn moved_within(edge: Coordinate, offset: Int, low: Coordinate, high: Coordinate) -> Coordinate {
-  proved require low <= high
-  claim result == max(low, min(edge + offset, high))
-
-  edge + offset.clamp(low - edge, high - edge)
-}
-
 // What the brush covers within `clip`, as its anchor goes over the region.
 fn Region.painted(self, brush: Brush, clip: Rect) -> Region {
   claim every x: Int, y: Int {

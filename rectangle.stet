@@ -81,3 +81,25 @@ internal fn Rect.can_move(self, dx: Int, dy: Int) -> Bool {
   min_coordinate - @left <= dx <= max_coordinate - @right
     and min_coordinate - @top <= dy <= max_coordinate - @bottom
 }
+
+// The nearest edge to `edge + offset` from `low` to `high`. That sum itself may not fit in an Int.
+pub fn moved_within(
+  edge: Coordinate,
+  offset: Int,
+  low: Coordinate,
+  high: Coordinate,
+) -> Coordinate {
+  proved require low <= high
+  claim result == max(low, min(edge + offset, high))
+
+  edge + offset.clamp(low - edge, high - edge)
+}
+
+// What a list of rectangles means. They can overlap, and be in any order.
+pub spec fn any_has(rects: [Rect], x: Int, y: Int) -> Bool {
+  any rect in rects { rect.has(x, y) }
+}
+
+pub spec fn none_empty(rects: [Rect]) -> Bool {
+  every rect in rects { not rect.is_empty() }
+}

@@ -15,6 +15,7 @@ part locating
 part measuring
 part moving
 part pieces
+part slices
 part tiles
 part uniting
 part windows
@@ -32,7 +33,7 @@ must not panic
 must terminate
 
 import ./groups { Groups, counts_up }
-import ./rectangle
+import ./rectangle { any_has, moved_within, none_empty }
 import ./rows { Operation, Span }
 
 pub const min_coordinate = rectangle.min_coordinate
@@ -110,10 +111,6 @@ pub spec fn Region.is_near(self, x: Int, y: Int, horizontal: Int, vertical: Int)
 // Whether some Rect can have the cell at (x, y).
 pub spec fn is_on_grid(x: Int, y: Int) -> Bool {
   min_coordinate <= x < max_coordinate and min_coordinate <= y < max_coordinate
-}
-
-spec fn none_empty(rects: [Rect]) -> Bool {
-  every rect in rects { not rect.is_empty() }
 }
 
 spec fn can_merge(spans: [Span], upper: Band, lower: Band) -> Bool {
