@@ -7,6 +7,7 @@ pub module
 
 part bands
 part brushes
+part building
 part checking
 part combining
 part corners
@@ -17,7 +18,6 @@ part moving
 part pieces
 part slices
 part tiles
-part uniting
 part windows
 part proofs/area
 part proofs/bands
@@ -64,33 +64,6 @@ pub type Region { bands: List<Band>, spans: List<Span> }
   claim every i in 1..@bands.size { not can_merge(@spans, @bands[i - 1], @bands[i]) }
 
 pub Region is Equal
-
-pub fn Region.empty() -> Region {
-  claim every x: Int, y: Int { not result.covers(x, y) }
-
-  Region { bands: [], spans: [] }
-}
-
-pub fn Region.of(rect: Rect) -> Region {
-  claim every x: Int, y: Int { result.covers(x, y) == rect.has(x, y) }
-
-  var region = Region.empty()
-  if not rect.is_empty() {
-    span = Span { left: i32(rect.left), right: i32(rect.right) }
-    region.add_band(i32(rect.top), i32(rect.bottom), [span])
-  }
-
-  region
-}
-
-// The cells that any of the rectangles has. They can overlap, and be in any order.
-pub fn Region.of_all(rects: [Rect]) -> Region {
-  claim every x: Int, y: Int {
-    result.covers(x, y) == any rect in rects { rect.has(x, y) }
-  }
-
-  unite_slice(rects, min_coordinate, max_coordinate, [])
-}
 
 // The claims above are written in terms of these definitions, which are never compiled.
 

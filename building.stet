@@ -1,9 +1,36 @@
-// Makes a region from many rectangles, with work that follows the sizes of the list and the answer.
+// Makes a region from rectangles, with work that follows the sizes of the list and the answer.
 //
 // Halving the list wouldn't do that, since one half can cross itself millions of times in places
 // that the other half covers. So this halves the columns, and each half is a slice of the answer.
 
 part of regions
+
+pub fn Region.empty() -> Region {
+  claim every x: Int, y: Int { not result.covers(x, y) }
+
+  Region { bands: [], spans: [] }
+}
+
+pub fn Region.of(rect: Rect) -> Region {
+  claim every x: Int, y: Int { result.covers(x, y) == rect.has(x, y) }
+
+  var region = Region.empty()
+  if not rect.is_empty() {
+    span = Span { left: i32(rect.left), right: i32(rect.right) }
+    region.add_band(i32(rect.top), i32(rect.bottom), [span])
+  }
+
+  region
+}
+
+// The cells that any of the rectangles has. They can overlap, and be in any order.
+pub fn Region.of_all(rects: [Rect]) -> Region {
+  claim every x: Int, y: Int {
+    result.covers(x, y) == any rect in rects { rect.has(x, y) }
+  }
+
+  unite_slice(rects, min_coordinate, max_coordinate, [])
+}
 
 // Halving a list of this size is faster than slicing it, and it's too short to cross itself much.
 const short_list = 32
