@@ -1,5 +1,5 @@
-// Finds where a rectangle fits, and what it covers there. Shrinking and the checks are made of
-// these.
+// Finds where a rectangle fits, and what it covers there. Shrinking, narrow parts, narrow gaps and
+// crowded cells are made of these.
 
 part of regions
 

@@ -8,23 +8,27 @@ pub module
 part bands
 part brushes
 part building
-part checking
 part combining
 part corners
+part crowded_cells
 part growing
 part locating
 part measuring
 part moving
+part narrow_places
 part pieces
+part shrinking
 part slices
 part tiles
 part windows
 part proofs/area
 part proofs/bands
-part proofs/checking
+part proofs/brushes
 part proofs/corners
+part proofs/crowded_cells
 part proofs/growing
 part proofs/moving
+part proofs/narrow_places
 part proofs/pieces
 part proofs/regions
 part proofs/tiles
