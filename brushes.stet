@@ -14,19 +14,19 @@ fn Brush.centered(horizontal: Int, vertical: Int) -> Brush {
   Brush { left: horizontal, up: vertical, right: horizontal, down: vertical }
 }
 
-// Each corner of a rectangle points diagonally out of it, dx to the right and dy down.
-table Corner   | is_right: Bool | is_bottom: Bool | dx: Int | dy: Int {
-  top_left     | false          | false           | -1      | -1
-  top_right    | true           | false           | 1       | -1
-  bottom_left  | false          | true            | -1      | 1
-  bottom_right | true           | true            | 1       | 1
+// Which of a brush's four corner cells is its anchor.
+table Grip     | is_right: Bool | is_bottom: Bool {
+  top_left     | false          | false
+  top_right    | true           | false
+  bottom_left  | false          | true
+  bottom_right | true           | true
 }
 
 // A brush that's held by the cell in one corner. It always has that cell, so a size of 0 acts as 1.
-fn Brush.sized(width: Int, height: Int, corner: Corner) -> Brush {
+fn Brush.sized(width: Int, height: Int, grip: Grip) -> Brush {
   (columns, lines) = (max(width, 1) - 1, max(height, 1) - 1)
-  (left, right) = if corner.is_right { (columns, 0) } else { (0, columns) }
-  (up, down) = if corner.is_bottom { (lines, 0) } else { (0, lines) }
+  (left, right) = if grip.is_right { (columns, 0) } else { (0, columns) }
+  (up, down) = if grip.is_bottom { (lines, 0) } else { (0, lines) }
   Brush { left, up, right, down }
 }
 

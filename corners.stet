@@ -1,5 +1,8 @@
 // The checks that find corners which face each other. No rectangle is squeezed between those, so
 // narrow parts and narrow gaps miss them.
+//
+// A *corner* is a cell whose neighbor to the left or right, and whose neighbor above or below, are
+// both outside its space. It points diagonally between those two, in a Direction.
 
 part of regions
 
@@ -37,6 +40,23 @@ table Space | is_filled: Bool {
   clear     | false
 }
 
+// The way that a corner points, which is dx to the right and dy down.
+table Direction | dx: Int | dy: Int {
+  up_left       | -1      | -1
+  up_right      | 1       | -1
+  down_left     | -1      | 1
+  down_right    | 1       | 1
+}
+
+fn Direction.opposite(self) -> Direction {
+  match self {
+    :up_left => :down_right
+    :up_right => :down_left
+    :down_left => :up_right
+    :down_right => :up_left
+  }
+}
+
 fn Region.facing_corners(self, space: Space, horizontal: Int, vertical: Int) -> Region {
   proved require horizontal >= 0 and vertical >= 0
   claim every x: Int, y: Int {
@@ -44,12 +64,18 @@ fn Region.facing_corners(self, space: Space, horizontal: Int, vertical: Int) -> 
       == (@covers(x, y) == space.is_filled and @faces_a_corner(x, y, horizontal, vertical))
   }
 
-  @facing_along(:top_left, space, horizontal, vertical)
-    .union(@facing_along(:top_right, space, horizontal, vertical))
+  @facing_along(:up_left, space, horizontal, vertical)
+    .union(@facing_along(:up_right, space, horizontal, vertical))
 }
 
 // The corners that face each other along one diagonal, by pointing this way and the opposite way.
-fn Region.facing_along(self, way: Corner, space: Space, horizontal: Int, vertical: Int) -> Region {
+fn Region.facing_along(
+  self,
+  way: Direction,
+  space: Space,
+  horizontal: Int,
+  vertical: Int,
+) -> Region {
   proved require horizontal >= 0 and vertical >= 0
   claim every x: Int, y: Int {
     result.covers(x, y)
@@ -82,18 +108,9 @@ fn Region.facing_along(self, way: Corner, space: Space, horizontal: Int, vertica
     .union(seen_from(these, way, those, horizontal, vertical))
 }
 
-fn Corner.opposite(self) -> Corner {
-  match self {
-    :top_left => :bottom_right
-    :top_right => :bottom_left
-    :bottom_left => :top_right
-    :bottom_right => :top_left
-  }
-}
-
 // The corners that point one way, each as a rectangle of one cell. A corner is on the first or last
 // line of a band, and just inside or just outside the end of one of its spans.
-fn Region.corners(self, way: Corner, space: Space) -> List<Rect> {
+fn Region.corners(self, way: Direction, space: Space) -> List<Rect> {
   claim are_cells(result)
   claim every x: Int, y: Int { any_has(result, x, y) == @has_corner(space, way, x, y) }
 
@@ -103,7 +120,7 @@ fn Region.corners(self, way: Corner, space: Space) -> List<Rect> {
       any_has(cells, x, y) == (y < @gap_start(at) and @has_corner(space, way, x, y))
     }
 
-    line = if way.is_bottom { Int(band.bottom) - 1 } else { band.top }
+    line = if way.dy > 0 { Int(band.bottom) - 1 } else { band.top }
     add_corners(@row(band), line, @row_at(line + way.dy), way, space, edit cells)
   }
 
@@ -115,7 +132,7 @@ fn add_corners(
   row: [Span],
   line: Int,
   beyond: [Span],
-  way: Corner,
+  way: Direction,
   space: Space,
   edit cells: List<Rect>,
 ) {
@@ -140,17 +157,17 @@ fn add_corners(
 }
 
 // A filled corner points out of its span, and a clear one points into it from beside it.
-fn corner_column(span: Span, way: Corner, space: Space) -> Int {
+fn corner_column(span: Span, way: Direction, space: Space) -> Int {
   match space {
-    :filled => if way.is_right { Int(span.right) - 1 } else { span.left }
-    :clear => if way.is_right { Int(span.left) - 1 } else { span.right }
+    :filled => if way.dx > 0 { Int(span.right) - 1 } else { span.left }
+    :clear => if way.dx > 0 { Int(span.left) - 1 } else { span.right }
   }
 }
 
 // The cells that are in view of one of the corners, which all point the same way.
 fn seen_from(
   corners: [Rect],
-  way: Corner,
+  way: Direction,
   cells: [Rect],
   horizontal: Int,
   vertical: Int,
@@ -170,15 +187,15 @@ fn seen_from(
 }
 
 // The part of the grid that lies on the side that a corner points to, and within the margins.
-fn Corner.view(self, cell: Rect, horizontal: Int, vertical: Int) -> Rect {
+fn Direction.view(self, cell: Rect, horizontal: Int, vertical: Int) -> Rect {
   proved require cell.width() == 1 and cell.height() == 1 and horizontal >= 0 and vertical >= 0
   claim every x: Int, y: Int {
     result.has(x, y)
       == (is_on_grid(x, y) and @sees(cell.left, cell.top, x, y, horizontal, vertical))
   }
 
-  x = if @is_right { cell.right } else { cell.left }
-  y = if @is_bottom { cell.bottom } else { cell.top }
+  x = if @dx > 0 { cell.right } else { cell.left }
+  y = if @dy > 0 { cell.bottom } else { cell.top }
   far_x = moved_within(x, @dx * horizontal, min_coordinate, max_coordinate)
   far_y = moved_within(y, @dy * vertical, min_coordinate, max_coordinate)
   Rect { left: min(x, far_x), top: min(y, far_y), right: max(x, far_x), bottom: max(y, far_y) }
@@ -275,12 +292,12 @@ pub spec fn Region.joins_directly(self, x: Int, y: Int, to_x: Int, to_y: Int) ->
         and (@joins_directly(x, y + dy, to_x, to_y) or @joins_directly(x, y, to_x, to_y - dy))))
 }
 
-spec fn Region.has_corner(self, space: Space, way: Corner, x: Int, y: Int) -> Bool {
+spec fn Region.has_corner(self, space: Space, way: Direction, x: Int, y: Int) -> Bool {
   @covers(x, y) == space.is_filled and @is_corner(x, y, way.dx, way.dy)
 }
 
 // Whether (x, y) is on the side that a corner points to, and within the margins.
-spec fn Corner.sees(
+spec fn Direction.sees(
   self,
   corner_x: Int,
   corner_y: Int,
@@ -289,15 +306,15 @@ spec fn Corner.sees(
   horizontal: Int,
   vertical: Int,
 ) -> Bool {
-  1 <= (if @is_right { x - corner_x } else { corner_x - x }) <= horizontal
-    and 1 <= (if @is_bottom { y - corner_y } else { corner_y - y }) <= vertical
+  1 <= (if @dx > 0 { x - corner_x } else { corner_x - x }) <= horizontal
+    and 1 <= (if @dy > 0 { y - corner_y } else { corner_y - y }) <= vertical
 }
 
 // Whether (x, y) is a corner that points this way, and faces another.
-spec fn Region.faces(self, way: Corner, x: Int, y: Int, horizontal: Int, vertical: Int) -> Bool {
+spec fn Region.faces(self, way: Direction, x: Int, y: Int, horizontal: Int, vertical: Int) -> Bool {
   any other_x: Int, other_y: Int {
-    (x < other_x) == way.is_right
-      and (y < other_y) == way.is_bottom
+    (x < other_x) == (way.dx > 0)
+      and (y < other_y) == (way.dy > 0)
       and @are_facing(x, y, other_x, other_y, horizontal, vertical)
   }
 }

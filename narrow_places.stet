@@ -43,25 +43,25 @@ pub fn Region.narrow_gaps(self, width: Int, height: Int) -> Region fails Refusal
   prove every x: Int, y: Int {
     if @is_empty() { @has_room_outside(x, y, width, height) }
   } by {
-    corners_find_all_room(self, Rect { left: 0, top: 0, right: 0, bottom: 0 }, x, y, width, height)
+    grips_find_all_room(self, Rect { left: 0, top: 0, right: 0, bottom: 0 }, x, y, width, height)
   }
 
   bounds = @bounds() else return Region.empty()
   var gaps = Region.of(bounds).difference(self)
-  for at, corner in Corner.all {
+  for at, grip in Grip.all {
     invariant every x: Int, y: Int {
       gaps.covers(x, y)
-        == (bounds.has(x, y) and not @covers(x, y) and every done in Corner.all[..at] {
-          not @has_room_by(done, bounds, x, y, width, height)
-        })
+        == (bounds.has(x, y)
+          and not @covers(x, y)
+          and every done in Grip.all[..at] { not @has_room_by(done, bounds, x, y, width, height) })
     }
 
-    brush = Brush.sized(width, height, corner)
-    anchors = @anchors_outside(brush, corner.anchors_to_try(brush, bounds))
+    brush = Brush.sized(width, height, grip)
+    anchors = @anchors_outside(brush, grip.anchors_to_try(brush, bounds))
     prove every x: Int, y: Int {
-      anchors.paints(brush, x, y) == @has_room_by(corner, bounds, x, y, width, height)
+      anchors.paints(brush, x, y) == @has_room_by(grip, bounds, x, y, width, height)
     } by {
-      room_outside_is_painted(self, anchors, corner, bounds, x, y, width, height)
+      room_outside_is_painted(self, anchors, grip, bounds, x, y, width, height)
     }
 
     gaps = gaps.difference(anchors.painted(brush, bounds))
@@ -70,7 +70,7 @@ pub fn Region.narrow_gaps(self, width: Int, height: Int) -> Region fails Refusal
   prove every x: Int, y: Int {
     gaps.covers(x, y) == (not @covers(x, y) and not @has_room_outside(x, y, width, height))
   } by {
-    corners_find_all_room(self, bounds, x, y, width, height)
+    grips_find_all_room(self, bounds, x, y, width, height)
   }
 
   gaps
@@ -79,7 +79,7 @@ pub fn Region.narrow_gaps(self, width: Int, height: Int) -> Region fails Refusal
 // An anchor has to be on the grid. So a brush that hangs over the left of the bounds is held by a
 // right corner, and one that hangs over the top by a bottom corner. Only a strip needs trying for
 // those.
-fn Corner.anchors_to_try(self, brush: Brush, bounds: Rect) -> Rect {
+fn Grip.anchors_to_try(self, brush: Brush, bounds: Rect) -> Rect {
   var anchors = bounds
   if @is_right {
     anchors.right = moved_within(bounds.left, brush.left, bounds.left, bounds.right)

@@ -6,7 +6,7 @@ part of regions
 proof fn facing_corners_are_seen(
   region: Region,
   space: Space,
-  way: Corner,
+  way: Direction,
   others: [Rect],
   x: Int,
   y: Int,
@@ -29,8 +29,8 @@ proof fn facing_corners_are_seen(
 
   if region.covers(x, y) != space.is_filled { return }
   prove every other_x: Int, other_y: Int {
-    ((x < other_x) == way.is_right
-        and (y < other_y) == way.is_bottom
+    ((x < other_x) == (way.dx > 0)
+        and (y < other_y) == (way.dy > 0)
         and region.are_facing(x, y, other_x, other_y, horizontal, vertical))
       == (region.has_corner(space, way, x, y)
         and region.has_corner(space, back, other_x, other_y)

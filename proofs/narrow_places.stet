@@ -27,8 +27,8 @@ proof fn room_inside_is_painted(
   }
 }
 
-// Whether `narrow_gaps` tries a window when it holds the brush by this corner.
-spec fn Corner.tries(self, window: Window, bounds: Rect) -> Bool {
+// Whether `narrow_gaps` tries a window when it holds the brush with this grip.
+spec fn Grip.tries(self, window: Window, bounds: Rect) -> Bool {
   holds_end(@is_right, window.left, window.right, bounds.left, bounds.right)
     and holds_end(@is_bottom, window.top, window.bottom, bounds.top, bounds.bottom)
 }
@@ -39,7 +39,7 @@ spec fn holds_end(is_far_end: Bool, from: Int, to: Int, low: Int, high: Int) -> 
 
 spec fn Region.has_room_by(
   self,
-  corner: Corner,
+  grip: Grip,
   bounds: Rect,
   x: Int,
   y: Int,
@@ -50,14 +50,14 @@ spec fn Region.has_room_by(
     window.is_sized(width, height)
       and window.has(x, y)
       and @avoids(window)
-      and corner.tries(window, bounds)
+      and grip.tries(window, bounds)
   }
 }
 
 proof fn room_outside_is_painted(
   region: Region,
   anchors: Region,
-  corner: Corner,
+  grip: Grip,
   bounds: Rect,
   x: Int,
   y: Int,
@@ -66,21 +66,21 @@ proof fn room_outside_is_painted(
 ) {
   require 0 <= width <= Int.max_value() and 0 <= height <= Int.max_value()
 
-  spec brush = Brush.sized(width, height, corner)
+  spec brush = Brush.sized(width, height, grip)
 
   require every anchor_x: Int, anchor_y: Int {
     anchors.covers(anchor_x, anchor_y)
-      == (corner.anchors_to_try(brush, bounds).has(anchor_x, anchor_y)
+      == (grip.anchors_to_try(brush, bounds).has(anchor_x, anchor_y)
         and region.avoids(brush.at(anchor_x, anchor_y)))
   }
 
-  claim anchors.paints(brush, x, y) == region.has_room_by(corner, bounds, x, y, width, height)
+  claim anchors.paints(brush, x, y) == region.has_room_by(grip, bounds, x, y, width, height)
 
   prove every window: Window {
     if window.is_sized(width, height)
         and window.has(x, y)
         and region.avoids(window)
-        and corner.tries(window, bounds) {
+        and grip.tries(window, bounds) {
       anchors.paints(brush, x, y)
     }
   } by {
@@ -88,7 +88,7 @@ proof fn room_outside_is_painted(
   }
 }
 
-proof fn corners_find_all_room(
+proof fn grips_find_all_room(
   region: Region,
   bounds: Rect,
   x: Int,
@@ -98,9 +98,7 @@ proof fn corners_find_all_room(
 ) {
   require region.lies_within(bounds)
 
-  spec is_found = any corner in Corner.all {
-    region.has_room_by(corner, bounds, x, y, width, height)
-  }
+  spec is_found = any grip in Grip.all { region.has_room_by(grip, bounds, x, y, width, height) }
 
   claim region.has_room_outside(x, y, width, height) == (not bounds.has(x, y) or is_found)
 
@@ -108,7 +106,7 @@ proof fn corners_find_all_room(
     prove every window: Window {
       if window.is_sized(width, height) and window.has(x, y) and region.avoids(window) { is_found }
     } by {
-      some_corner_finds_room(region, bounds, window, x, y, width, height)
+      some_grip_finds_room(region, bounds, window, x, y, width, height)
     }
   } else {
     // The witness stretches away from the bounds.
@@ -119,7 +117,7 @@ proof fn corners_find_all_room(
   }
 }
 
-proof fn some_corner_finds_room(
+proof fn some_grip_finds_room(
   region: Region,
   bounds: Rect,
   window: Window,
@@ -130,14 +128,14 @@ proof fn some_corner_finds_room(
 ) {
   require region.lies_within(bounds) and bounds.has(x, y)
   require window.is_sized(width, height) and window.has(x, y) and region.avoids(window)
-  claim any corner in Corner.all { region.has_room_by(corner, bounds, x, y, width, height) }
+  claim any grip in Grip.all { region.has_room_by(grip, bounds, x, y, width, height) }
 
   // A window that hangs over two opposite sides can slide up to one, and cover the same part of the
   // bounds.
   left = if window.right > bounds.right { max(window.left, bounds.left) } else { window.left }
   top = if window.bottom > bounds.bottom { max(window.top, bounds.top) } else { window.top }
   slid = Window.sized(left, top, width, height)
-  corner: Corner = match (left < bounds.left, top < bounds.top) {
+  grip: Grip = match (left < bounds.left, top < bounds.top) {
     (false, false) => :top_left
     (true, false) => :top_right
     (false, true) => :bottom_left
@@ -147,5 +145,5 @@ proof fn some_corner_finds_room(
   prove slid.is_sized(width, height)
     and slid.has(x, y)
     and region.avoids(slid)
-    and corner.tries(slid, bounds)
+    and grip.tries(slid, bounds)
 }
