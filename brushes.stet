@@ -52,8 +52,7 @@ fn Region.painted(self, brush: Brush, clip: Rect) -> Region {
     result.covers(x, y) == (clip.has(x, y) and @paints(brush, x, y))
   }
 
-  // Growing by nothing joins up the slivers that the bands cut a tall shape into.
-  rects = @grown_rects(0, 0)
+  rects = @joined_rects()
   strokes = rects.map(anchors => brush.stroke(anchors, clip))
   prove every x: Int, y: Int {
     any_has(strokes, x, y) == (clip.has(x, y) and @paints(brush, x, y))

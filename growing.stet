@@ -86,8 +86,8 @@ fn Region.grown_bands(self, from: Size, to: Size, horizontal: Int, vertical: Int
   out
 }
 
-// Overlapping rectangles that have just the grown region's cells. A tall shape is stored as a span
-// in each of many bands, so those are joined up again, which leaves far fewer rectangles to unite.
+// Overlapping rectangles that have just the grown region's cells. Slivers are joined after they're
+// grown, since more of them line up by then.
 fn Region.grown_rects(self, horizontal: Int, vertical: Int) -> List<Rect> {
   proved require horizontal >= 0 and vertical >= 0
   proved require every band in @bands {
@@ -120,35 +120,6 @@ fn Region.grown_rects(self, horizontal: Int, vertical: Int) -> List<Rect> {
 
   finished.append(above)
   finished
-}
-
-// Joins each rectangle of `above` to the one in `below` that continues it, or else adds it to
-// `finished`. Both levels go from left to right.
-fn join_levels(above: [Rect], edit below: List<Rect>, edit finished: List<Rect>) {
-  claim if none_empty(above) and none_empty(old below) and none_empty(old finished) {
-    none_empty(below) and none_empty(finished)
-  }
-
-  claim every x: Int, y: Int {
-    (any_has(finished, x, y) or any_has(below, x, y))
-      == (any_has(old finished, x, y) or any_has(old below, x, y) or any_has(above, x, y))
-  }
-
-  var at = 0
-  for upper in above {
-    while at < below.size and below[at].left < upper.left { at += 1 }
-    if at < below.size and continues(upper, below[at]) {
-      below[at].top = upper.top
-    } else {
-      finished.push(upper)
-    }
-  }
-}
-
-fn continues(upper: Rect, lower: Rect) -> Bool {
-  upper.left == lower.left
-    and upper.right == lower.right
-    and upper.top <= lower.top <= upper.bottom <= lower.bottom
 }
 
 // The claims above are written in terms of these definitions, which are never compiled.

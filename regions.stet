@@ -19,6 +19,7 @@ part narrow_places
 part pieces
 part shrinking
 part slices
+part slivers
 part tiles
 part windows
 part proofs/area

@@ -20,9 +20,7 @@ pub fn Region.rounded_out(self, width: Int, height: Int) -> Region fails Refusal
   }
 
   if width < 0 or height < 0 { fail :inverted }
-
-  // Growing by nothing joins up the slivers that the bands cut a tall shape into.
-  rects = @grown_rects(0, 0)
+  rects = @joined_rects()
   (columns, lines) = (max(width, 1), max(height, 1))
   proof corner_tiles_decide_fit(self, rects, columns, lines)
   blocks = rects.map(rect => tiles_under(rect, columns, lines))
