@@ -21,19 +21,21 @@ fn Region.seek(self, y: Int) -> Size {
   @bands.partition_point(band => band.bottom <= y)
 }
 
-// The same, found by stepping down from a band that isn't below it.
+// How many bands it's worth stepping over to save a search. That's more than `rows.nearby_spans`,
+// because stepping over a band takes one comparison, and sweeping a span takes a turn of a long
+// loop.
+const nearby_bands = 16
+
+// The same, given a band that isn't below that one. It's found by stepping if it's nearby.
 fn Region.seek_from(self, from: Size, y: Int) -> Size {
-  proved require from <= @bands.size and every band in @bands[..from] { band.bottom <= y }
+  proved require @has_passed(from, y)
   claim @is_position(result, y)
 
-  var at = from
-  while at < @bands.size and @bands[at].bottom <= y { at += 1 }
-  at
-}
+  for at in from..from + nearby_bands {
+    if at == @bands.size or y < @bands[at].bottom { return at }
+  }
 
-// Whether so many bands from `at` on end by line y that a search is faster than sweeping them.
-fn Region.is_far(self, at: Size, y: i32) -> Bool {
-  @bands.get(at + 2) is some(band) and band.bottom <= y
+  @seek(y)
 }
 
 // The row at line y, which is empty if no band has that line.
@@ -87,6 +89,11 @@ fn Region.add_band(edit self, top: i32, bottom: i32, row: [Span]) {
 // Whether the bands before `at` are just those that end by line y.
 spec fn Region.is_position(self, at: Int, y: Int) -> Bool {
   0 <= at <= @bands.size and every i in 0..@bands.size { (i < at) == (@bands[i].bottom <= y) }
+}
+
+// Whether the bands before `at` all end by line y, though later ones may too.
+spec fn Region.has_passed(self, at: Int, y: Int) -> Bool {
+  0 <= at <= @bands.size and every band in @bands[..at] { band.bottom <= y }
 }
 
 // Where the gap above @bands[at] begins.

@@ -46,29 +46,23 @@ fn combine(operation: Operation, a: Region, b: Region) -> Region {
 
     (row_a, end_a) = a.run_from(at_a, y)
     (row_b, end_b) = b.run_from(at_b, y)
-    var end = if end_a < end_b {
-      a.next_change(at_a, y, end_b, row_b, operation.settling_b)
+
+    // Of the two rows, the one that lasts longer may settle what happens to the other.
+    end = if end_a < end_b {
+      a.next_change(at_a, row_a, end_a, end_b, row_b, operation.settling_b)
     } else {
-      b.next_change(at_b, y, end_a, row_a, operation.settling_a)
+      b.next_change(at_b, row_b, end_b, end_a, row_a, operation.settling_a)
     }
 
-    // A row that has nothing beside it is copied whole or dropped, with no sweep. If it's dropped,
-    // so is every band beside the same gap, and those needn't be read.
-    if row_b.is_empty() {
-      if operation.keeps(true, false) {
-        out.add_band(y, end, row_a)
-      } else if a.is_far(at_a, end_b) {
-        (end, at_a) = (end_b, a.seek(end_b))
+    // A row that has nothing beside it is copied whole or dropped, with no sweep.
+    match (row_a, row_b) {
+      ([], []) => {}
+      (_, []) => if operation.keeps(true, false) { out.add_band(y, end, row_a) }
+      ([], _) => if operation.keeps(false, true) { out.add_band(y, end, row_b) }
+      else => {
+        rows.combine(operation, row_a, row_b, edit row)
+        out.add_band(y, end, row)
       }
-    } else if row_a.is_empty() {
-      if operation.keeps(false, true) {
-        out.add_band(y, end, row_b)
-      } else if b.is_far(at_b, end_a) {
-        (end, at_b) = (end_a, b.seek(end_a))
-      }
-    } else {
-      rows.combine(operation, row_a, row_b, edit row)
-      out.add_band(y, end, row)
     }
 
     at_a = a.seek_from(at_a, end)
@@ -79,26 +73,42 @@ fn combine(operation: Operation, a: Region, b: Region) -> Region {
   out
 }
 
-// How far down from line y, and at most to `limit`, the row changes only in columns that the other
-// operand's row settles. Without this, that row would be swept again for each of these bands.
-fn Region.next_change(self, at: Size, y: i32, limit: i32, other: [Span], settling: Bool) -> i32 {
-  proved require @is_position(at, y) and y < limit and rows.is_canonical(other)
-  claim y < result <= limit
+// The region has `row` down to line `from`. This goes on from there, at most to `limit`, for as
+// long as it changes only in columns that the other operand's row settles. Without this, that row
+// would be swept again for each of these bands.
+fn Region.next_change(
+  self,
+  at: Size,
+  row: [Span],
+  from: i32,
+  limit: i32,
+  other: [Span],
+  settling: Bool,
+) -> i32 {
+  proved require @has_passed(at, from) and from <= limit
+  proved require rows.is_canonical(row) and rows.is_canonical(other)
+  claim from <= result <= limit
   claim every x: Int, line: Int {
-    if y <= line < result and rows.covers(other, x) != settling {
-      @covers(x, line) == @covers(x, y)
+    if from <= line < result and rows.covers(other, x) != settling {
+      @covers(x, line) == rows.covers(row, x)
     }
   }
 
-  var (row, end) = @run_from(at, y)
-  if other.is_empty() { return min(end, limit) }  // There's no sweep to save.
+  // A gap lacks every column, so it settles either none of them or all.
+  if other.is_empty() {
+    return if settling { from } else { limit }
+  }
 
-  var at_row = at
+  var last_row = row, end = from, at_row = at
   while end < limit {
     invariant every x: Int, line: Int {
-      if y <= line < end and rows.covers(other, x) != settling {
+      if from <= line < end and rows.covers(other, x) != settling {
         @covers(x, line) == rows.covers(row, x)
       }
+    }
+
+    invariant every x: Int {
+      if rows.covers(other, x) != settling { rows.covers(last_row, x) == rows.covers(row, x) }
     }
 
     decreases max_coordinate - end
@@ -107,9 +117,9 @@ fn Region.next_change(self, at: Size, y: i32, limit: i32, other: [Span], settlin
     (next_row, next_end) = @run_from(at_row, end)
 
     // If the other row is short, sweeping it again costs less than finding out whether to.
-    if other.size <= row.size + next_row.size { return end }
-    if not rows.differ_only_at(row, next_row, other, settling) { return end }
-    (row, end) = (next_row, next_end)
+    if other.size <= last_row.size + next_row.size { return end }
+    if not rows.differ_only_at(last_row, next_row, other, settling) { return end }
+    (last_row, end) = (next_row, next_end)
   }
 
   limit

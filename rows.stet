@@ -185,9 +185,12 @@ fn run_from(row: [Span], at: Size, x: i32) -> (Bool, i32) {
   if span.left <= x { (true, span.right) } else { (false, span.left) }
 }
 
+// How many spans it's worth sweeping to save a search.
+const nearby_spans = 8
+
 // Whether so many spans from `at` on end by column x that a search is faster than sweeping them.
 fn is_far(row: [Span], at: Size, x: i32) -> Bool {
-  row.get(at + 8) is some(span) and span.right <= x
+  row.get(at + nearby_spans) is some(span) and span.right <= x
 }
 
 // Sweeps two rows from left to right, and replaces `out` with the columns that the operation keeps.
