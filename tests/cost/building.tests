@@ -4,7 +4,7 @@
 import random
 import regions { Rect, Region }
 import ./large_shapes {
-  Direction, Texture, flipped, many, n, scatter, side, square, tall_ladder, wide_comb,
+  Orientation, Texture, flipped, many, n, scatter, side, square, tall_ladder, wide_comb,
 }
 import ./limits { cheaply }
 
@@ -46,10 +46,10 @@ test "a square is built cheaply, however it's cut up and whatever it hides" (
   upright: Texture,
   sideways: Texture,
   tiling: Tiling,
-  direction: Direction,
+  orientation: Orientation,
   order: Order,
 ) {
-  var rects = upright.rects() + sideways.rects().map(flipped) + direction.turn(tiling.rects())
+  var rects = upright.rects() + sideways.rects().map(flipped) + orientation.turn(tiling.rects())
   order.arrange(edit rects)
   expect cheaply(() => Region.of_all(rects)).rects() == [square]
 }

@@ -30,9 +30,9 @@ pub fn Texture.rects(self) -> List<Rect> {
   })
 }
 
-pub type Direction = upright | sideways
+pub type Orientation = upright | sideways
 
-pub fn Direction.turn(self, rects: [Rect]) -> List<Rect> {
+pub fn Orientation.turn(self, rects: [Rect]) -> List<Rect> {
   rects.map(rect => if self is :upright { rect } else { flipped(rect) })
 }
 

@@ -2,7 +2,7 @@
 
 import regions { Rect, Region }
 import ./large_shapes {
-  Direction, Texture, WireCount, WireLength, Wiring, flipped, n, rows_of_wires, side,
+  Orientation, Texture, WireCount, WireLength, Wiring, flipped, n, rows_of_wires, side,
 }
 import ./limits { cheaply, within_memory_of }
 
@@ -15,7 +15,7 @@ test "any texture is split into its pieces cheaply" {
 // The teeth are only found to be one piece at the spine, which may come first or last.
 test "a comb is found to be one piece cheaply" {
   spine = Rect.sized(0, each(-1, n, side), side, 1)
-  comb = Region.of_all(each(Direction.all).turn(Texture.stripes.rects() + [spine]))
+  comb = Region.of_all(each(Orientation.all).turn(Texture.stripes.rects() + [spine]))
   expect cheaply(() => comb.pieces()) == [comb]
 }
 
