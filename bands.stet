@@ -22,11 +22,10 @@ fn Region.seek(self, y: Int) -> Size {
 }
 
 // How many bands it's worth stepping over to save a search. That's more than `rows.nearby_spans`,
-// because stepping over a band takes one comparison, and sweeping a span takes a turn of a long
-// loop.
+// because stepping over a band is one comparison, while a span costs a whole step of the sweep.
 const nearby_bands = 16
 
-// The same, given a band that isn't below that one. It's found by stepping if it's nearby.
+// The same as `seek`, given a band that isn't below the answer. A nearby one needs no search.
 fn Region.seek_from(self, from: Size, y: Int) -> Size {
   proved require @has_passed(from, y)
   claim @is_position(result, y)
@@ -84,7 +83,7 @@ fn Region.add_band(edit self, top: i32, bottom: i32, row: [Span]) {
   }
 }
 
-// The claims above are written in terms of these definitions, which are never compiled.
+// Claims about bands are written in terms of these definitions, which are never compiled.
 
 // Whether the bands before `at` are just those that end by line y.
 spec fn Region.is_position(self, at: Int, y: Int) -> Bool {
@@ -103,6 +102,7 @@ spec fn Region.gap_start(self, at: Int) -> Int {
   if at == 0 { min_coordinate } else { @bands[at - 1].bottom }
 }
 
+// How many spans the bands before `at` have.
 spec fn Region.spans_above(self, at: Int) -> Int {
   require 0 <= at <= @bands.size
 

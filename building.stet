@@ -1,7 +1,8 @@
-// Makes a region from rectangles, with work that follows the sizes of the list and the answer.
+// Makes a region from no rectangles, one or many.
 //
-// Halving the list wouldn't do that, since one half can cross itself millions of times in places
-// that the other half covers. So this halves the columns, and each half is a slice of the answer.
+// The work for many follows the sizes of the list and the answer. Halving the list wouldn't do
+// that, since one half can cross itself millions of times in places that the other half covers. So
+// this halves the columns, and each half is a slice of the answer.
 
 part of regions
 

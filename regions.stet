@@ -5,33 +5,26 @@
 
 pub module
 
-part bands
-part brushes
-part building
-part combining
-part corners
-part crowded_cells
-part growing
-part locating
-part measuring
-part moving
-part narrow_places
-part pieces
-part shrinking
-part slices
-part slivers
-part tiles
-part windows
-part proofs/area
-part proofs/bands
-part proofs/brushes
-part proofs/corners
-part proofs/crowded_cells
-part proofs/growing
-part proofs/moving
-part proofs/narrow_places
-part proofs/pieces
-part proofs/regions
+// What a region offers. Each file begins with its public calls.
+part building       // empty, of, of_all
+part measuring      // is_empty, rects, rect_count, bounds, area
+part locating       // has, locate
+part combining      // union, intersection, difference
+part moving         // moved
+part growing        // grown
+part shrinking      // shrunk
+part tiles          // rounded_out
+part pieces         // pieces
+part narrow_places  // narrow_parts, narrow_gaps
+part crowded_cells  // crowded_cells
+part corners        // close_corners, thin_joints
+
+// What several of those share.
+part bands, brushes, slices, slivers, windows
+
+// Their lemmas.
+part proofs/area, proofs/bands, proofs/brushes, proofs/corners, proofs/crowded_cells
+part proofs/growing, proofs/moving, proofs/narrow_places, proofs/pieces, proofs/regions
 part proofs/tiles
 
 must not panic
@@ -70,7 +63,7 @@ pub type Region { bands: List<Band>, spans: List<Span> }
 
 pub Region is Equal
 
-// The claims above are written in terms of these definitions, which are never compiled.
+// The package's claims are written in terms of these definitions, which are never compiled.
 
 // What a region means. Every claim about its cells comes down to this.
 pub spec fn Region.covers(self, x: Int, y: Int) -> Bool {
