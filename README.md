@@ -1,11 +1,12 @@
 # regions
-A Stet package for sets of grid cells that are made of rectangles, with holes and separate pieces:
-the part of a screen that needs repainting, say, or a layer of a chip. You can unite, intersect,
-subtract, move, grow and shrink regions, and test points and rectangles against them. You can also
-round one out to whole tiles, split it into its pieces, and find where it's too thin or too close to
-itself.
+This is a Stet package for sets of grid cells that are made of rectangles, with holes and separate
+pieces. A window system can use it to track what needs repainting, and a chip checker to find where a
+layer is too thin or too close to itself. You can combine, move, grow and shrink regions, round them
+out to whole tiles, split them into pieces, and test points and rectangles against them.
 
-Add it to your program with `stet add PATH/TO/THIS/FOLDER local/regions`, and then:
+## Getting started
+Add it to your program with `stet add PATH/TO/THIS/FOLDER local/regions`. This program then finds what
+a window uncovers when it moves, and prints what's shown below it.
 
 ```stet
 import local/regions { Rect, Region }
@@ -26,11 +27,36 @@ repaint 30 by 60 at (0, 20)
 true, across
 ```
 
-demo/main.stet draws a moved window and a chip's clearance violations, and runs the check below. Build
-and run it with `stet build demo/main.stet -o tmp/demo && tmp/demo`.
+## What's proved, and what's only tested
+The answers are proved right for every input, unless memory runs out:
+- Each call gives just the cells or the answer that [Calls](#calls) describes, right up to the grid's
+  edges. It's refused exactly when [Refusals](#refusals) says, and for that reason.
+- Regions with the same cells are `==` and have identical rectangles, however you made them, so the
+  laws of set algebra hold.
+- If a move is allowed, so is the move back, and it restores the region. What's been rounded out can
+  be rounded out again to the same size, and that changes nothing.
+- Every cell of a region is in exactly one of its pieces. Each piece is connected and not empty, and no
+  two share a side.
+- If a layer has no narrow gaps and no close corners at two numbers, it has no crowded cells at them,
+  and any two of its cells within those margins are joined by a path through it that makes no detour.
+  If it has no narrow parts and no thin joints, the same goes for any two clear cells within those
+  margins, by a path through clear space.
+- No call panics, runs out of stack or runs forever.
+
+No limit on time or memory is proved. It's only tested that large shapes with small answers stay cheap,
+and that 20,000 upright wires are split and checked in under 400 MB. The other figures under
+[Time and memory](#time-and-memory) are only measured. The refusals' messages and the values of the
+grid's limits are only tested too. The tests also compare the calls with a plain set of cells.
+
+If your own code says `must not panic`, Stet still warns you of unproved guards in these calls, and
+won't release it. Say `must only panic explicitly` instead, which covers just your own code.
 
 ## Checking a layer
-Each check gives a region, and the pieces of that region are the places to report.
+Each check gives a region, and the pieces of that region are the places to report. `narrow_parts` and
+`narrow_gaps` find where a rectangle is squeezed between two sides, and `thin_joints` and
+`close_corners` find corners that face each other, so a whole check needs all four. `crowded_cells`
+fails no layer that those pass, but it shows all the metal that's too close to another piece. They all
+measure columns and lines separately, and not distances along a diagonal.
 
 ```stet
 import local/regions { Rect, Region }
@@ -80,19 +106,17 @@ too close: (32, 6) to (33, 7)
 too close: (34, 8) to (35, 9)
 ```
 
-`narrow_parts` and `narrow_gaps` find where a rectangle is squeezed between two sides, and
-`thin_joints` and `close_corners` find corners that face each other, so a whole check needs all four.
-A joint shows as a clear cell on each side of it. `crowded_cells` fails no layer that those pass, but
-it shows all the metal that's too close to another piece.
+demo/main.stet runs this check too, and draws a moved window and two nets that are too close. Run it
+with `stet build demo/main.stet -o tmp/demo && tmp/demo`.
 
 ## Calls
-A rectangle includes its left and top edges, and excludes its right and bottom ones. No call
-changes the regions that it's given.
+A rectangle includes its left and top edges, and excludes its right and bottom ones. No call changes
+the regions that it's given.
 
 | Call | What it gives |
 |-|-|
 | `Rect(left, top, right, bottom)`, `Rect.sized(left, top, width, height)` | A rectangle, which is empty if its width or height is 0 |
-| `Region.empty()`, `Region.of(rect)`, `Region.of_all(rects)` | A region. For many rectangles, `of_all` is much faster than uniting them in turn |
+| `Region.empty()`, `Region.of(rect)`, `Region.of_all(rects)` | A region with just the cells of those rectangles, which may overlap |
 | `a.union(b)`, `a.intersection(b)`, `a.difference(b)` | The cells in either, in both, or only in `a` |
 | `a.moved(dx, dy)` | The same shape somewhere else |
 | `a.grown(horizontal, vertical)` | The region and every cell within those margins of it. Corners stay square |
@@ -106,7 +130,7 @@ changes the regions that it's given.
 | `a.thin_joints(horizontal, vertical)` | The same for the clear space, which gives the clear cells on each side of a joint |
 | `a.has(x, y)` | Whether it has that cell |
 | `a.locate(rect)` | `:inside`, `:outside` or `:across`. An empty rectangle is outside |
-| `a.rects()`, `a.rect_count()` | Its disjoint rectangles, from top to bottom and then left to right, or their number |
+| `a.rects()`, `a.rect_count()` | Its disjoint rectangles, or their number. They lie in horizontal bands, from top to bottom and then left to right. Those that touch in a band are joined, and so are matching bands that touch |
 | `a.bounds()`, `a.area()`, `a.is_empty()` | The smallest rectangle around it (none if it's empty), its number of cells, or whether it has none |
 | `a == b` | Whether they have the same cells |
 
@@ -116,142 +140,71 @@ ways. Two corners *face* each other if they point in opposite directions, and ea
 that the other points to: at least 1 column and 1 line away, and at most the margins. So if either
 margin is 0, there are no close corners and no thin joints.
 
-Edges run from `min_coordinate` (-2^31) to `max_coordinate` (2^31 - 1). `Rect(…)`, `Rect.sized`,
-`moved`, `grown` and `rounded_out` take any Int, and fail with a `Refusal`:
-- `:overflow` if an edge would be outside that range
-- `:inverted` for a rectangle or a tile with a negative width or height
-- `:negative_margin` for growing by less than 0
+For a tile or a check, a width or height of 0 acts as 1, which has no effect in that direction.
+Everything beyond the grid is clear space, so shrinking eats in from the grid's edge, and that edge
+isn't the wall of a gap.
 
-Use those calls for numbers from outside. Writing a `Rect { … }` or its fields yourself panics on a
-bad edge.
+### Refusals
+Edges run from `min_coordinate` (-2^31) to `max_coordinate` (2^31 - 1). The calls take any Int, and fail
+with a `Refusal` in just these cases, of which the first that applies is given:
+- A rectangle, a tile or a check with a negative width or height is refused as `:inverted`.
+- Growing, shrinking or checking with a negative margin is refused as `:negative_margin`.
+- `Rect(…)`, `Rect.sized`, `moved`, `grown` and `rounded_out` are refused as `:overflow` if an edge would
+  be out of range. A tile is never clipped, so at 16 by 16, that includes rounding out a cell in the
+  grid's last 15 columns or lines. Shrinking and the five checks never overflow.
 
-A tile's width or height of 0 acts as 1, which leaves that direction as it is. A tile is never clipped,
-so at 16 by 16, a region with a cell in the grid's last 15 columns or lines is refused as `:overflow`.
+Make a rectangle with `Rect(…)` or `Rect.sized` if its numbers come from outside. If you write a
+`Rect { … }` or its fields yourself, a bad edge panics.
 
-`shrunk` and the five checks take any Int too, and never overflow. They refuse a negative margin as
-`:negative_margin`, and a negative width or height as `:inverted`. A width or height of 0 acts as 1,
-which sets no limit in that direction. Everything beyond the grid is clear space, so shrinking eats in
-from the grid's edge, and that edge isn't the wall of a gap.
+## Time and memory
+A call's cost follows the number of rectangles in its input and its answer, and not the number of cells
+or tiles. The exceptions are the quadratic checks below. For many rectangles, `of_all` is much faster
+than uniting them in turn. When you intersect a net with a layer, in either order, or subtract the layer
+from it, the lines on which the net has no cell cost next to nothing.
 
-## Speed
-Testing a point takes two binary searches, and locating a rectangle takes one for each band that it
-crosses. Combining regions is one sweep down both, which skips what can't change the answer. So
-when you intersect a net with a layer, in either order, or subtract the layer from it, each gap
-between the net's lines costs one search, however far apart its parts are.
-
-bench/main.stet measured these on one core, with a layout of 100,000 scattered wires, which makes
-7.7 million rectangles of about 8 bytes each:
-
-| Work | Time |
-|-|-|
-| Building the layout | 0.7 s |
-| Uniting, intersecting or subtracting two of them | 0.25 to 0.4 s |
-| Moving it, and growing it by 10 | 0.04 s, 0.9 s |
-| Rounding it out to 16 by 16, and to 2 by 2 | 0.7 s, 0.9 s |
-| Testing a point, locating a wire, and intersecting with a wire | 1 µs, 15 µs, 30 µs |
-| Splitting it into its 81,000 pieces, and shrinking it by 3 | 0.2 s, 1.5 s |
-| Finding its narrow parts, narrow gaps or crowded cells at 3 and 3 | 1 to 3 s |
-| Finding its close corners or thin joints at 3 and 3 | 0.5 to 0.8 s |
-
-On 100,000 wires in neat rows, each call in those last three rows takes under 0.5 s.
-
-Building, combining and growing only pay for crossings that show in the answer, whatever order the
-rectangles come in, and so does shrinking. Rounding out costs about as much as building a region from
-the same number of rectangles, however many tiles they cover. Splitting into pieces is never
-quadratic, and nor are `close_corners` and `thin_joints`, at any margins.
+bench/main.stet times the calls on a layout of 100,000 scattered wires, which makes 7.7 million
+rectangles. On one core, combining, moving or splitting it takes under 0.5 s. Building, growing or
+rounding it out takes under 1 s, and shrinking or checking it at 3 and 3 takes 0.5 to 3 s. Testing a
+point takes 1 µs, locating a wire 15 µs, and intersecting with one 30 µs.
 
 ### Shapes that have quadratically many rectangles
-Crossing stripes do, and so do **long upright wires that start or end on many different lines, even
-if none cross.** Bands are horizontal, so each wire's top and bottom cut every wire beside it.
-Building 20,000 staggered wires that are 100,000 long makes 200 million rectangles, and takes 13 s
-and 2.8 GB.
+Crossing stripes do, and so do long upright wires that start or end on many different lines, even if
+none cross. Bands are horizontal, so each wire's top and bottom cut every wire beside it. Building
+20,000 staggered wires that are 100,000 long makes 200 million rectangles, and takes 13 s and 2.8 GB.
 
-**For such a layer, swap x and y.** Build it from `Rect(top, left, bottom, right)`, swap each call's
-two numbers, and swap the answers' rectangles back. The same wires then make 20,000 rectangles, in
-0.15 s.
+For such a layer, swap x and y. Build it from `Rect(top, left, bottom, right)`, swap each call's two
+numbers, and swap the answers' rectangles back. The same wires then make 20,000 rectangles, in 0.15 s.
 
 ### When a check is quadratic
-**`narrow_parts`, `narrow_gaps` and `crowded_cells` can be quadratic when many parts lie side by side,
-and have many different tops and bottoms within the height or vertical margin that you check.** Each
-part is stretched by that height, and its ends then cut all the others. The parts can be dots, teeth
-or holes, and any distance apart. The rectangle that you check with needn't be tall or thin, and the
-layer and the answer can both be small.
+`narrow_parts`, `narrow_gaps` and `crowded_cells` can be quadratic when many parts lie side by side, and
+have many different tops and bottoms within the height or vertical margin that you check. The parts can
+be dots, teeth or holes, and any distance apart. The rectangle that you check with needn't be tall or
+thin, and the layer and the answer can both be small.
 
 To check your layer, find the most different tops that its `rects()` have within any run of that many
 lines, and multiply that by its `rect_count()`. At worst, a check takes about 16 bytes times that
-product, and 1 to 2 s for every 10 million of it. So a small height is cheap at any width.
-
-| Layer | Check | Product | Cost |
-|-|-|-|-|
-| 10,000 dots at (30000i, i) | `narrow_gaps(10_000, 10_000)` | 100 million | 10 to 17 s, 1.6 GB |
-| The same | `narrow_gaps(10_000, 100)` | 1 million | 0.1 s, 24 MB |
-| 10,000 dots at (2i, 2i) | `narrow_gaps(0, 10_000)` | 50 million | 5 s, 0.6 GB |
+product, and 1 to 2 s for every 10 million of it, so a small height is cheap at any width. On 10,000
+dots at (30000i, i), `narrow_gaps(10_000, 10_000)` takes 10 to 17 s and 1.6 GB, while
+`narrow_gaps(10_000, 100)` takes 0.1 s and 24 MB.
 
 ### Memory for pieces and crowded cells
-A region takes 8 bytes for each rectangle, and 24 for each band. On top of that:
-- `pieces` needs about 16 bytes for each rectangle, 200 for each piece, and 24 for each band of each
-  piece, counting its answer.
-- `crowded_cells` finds the pieces, and then grows them. At small margins, allow 35 bytes for each
-  rectangle and up to 450 for each piece. Allow 80 to 200 for each rectangle if one piece has millions
-  of holes or steps. A large vertical margin can take more, as above.
+A region takes 8 bytes for each rectangle, and 24 for each band. On top of that, `pieces` needs about 16
+bytes for each rectangle, 200 for each piece, and 24 for each band of each piece. At small margins,
+`crowded_cells` needs about 35 bytes for each rectangle and up to 450 for each piece, or 80 to 200 for
+each rectangle if one piece has millions of holes or steps.
 
-| Layer | Peak of a program that builds it | And calls `pieces()` | Or `crowded_cells(3, 3)` |
-|-|-|-|-|
-| The layout above | 140 MB | 200 MB | 200 MB |
-| 20,000 upright wires, in 10 million rectangles | 150 MB | 260 MB | 360 MB |
-| A mesh with 4 million holes | 35 MB | 120 MB | 340 MB |
-| 2.25 million dots | 20 MB | 460 MB | 460 MB |
-
-## What's proved
-For every input, unless memory runs out:
-- A region has just the cells of the rectangles that it was made from, and union, intersection and
-  difference agree with working cell by cell.
-- `rects` lists a region's cells as disjoint rectangles, in horizontal bands from top to bottom.
-  Rectangles that touch within a band are joined, and so are matching bands that touch.
-- Regions with the same cells are `==` and have identical rectangles, however you made them. So the
-  laws of set algebra hold.
-- `has`, `locate`, `is_empty` and `bounds` are true of the region's cells, and `area` is their number.
-- `moved` shifts every cell by the offset. If a move is allowed, so is the move back, and it restores
-  the region.
-- `grown` adds every cell within the margins, and no other.
-- `rounded_out` keeps every cell, and gives just the whole tiles that have one. Rounding its answer
-  out again to the same size is never refused, and changes nothing. It's refused as `:inverted` exactly
-  when a size is negative, and otherwise as `:overflow` exactly when one of those tiles leaves the grid.
-- `shrunk`, `narrow_parts`, `narrow_gaps`, `crowded_cells`, `close_corners` and `thin_joints` give just
-  the cells described under Calls, right up to the grid's edges. They're refused exactly when a margin
-  or a size is negative.
-- If a layer has no narrow gaps and no close corners at two numbers, it has no crowded cells at them.
-  Any two of its cells within those margins are joined by a path through it that makes no detour.
-- If it has no narrow parts and no thin joints, the same goes for any two clear cells within those
-  margins, by a path through clear space.
-- Every cell of a region is in exactly one of its `pieces`, and no other cell is in any. No two pieces
-  share a side, and they come in the order given under Calls. Each is connected, and none is empty.
-- A rectangle, a move or a growth is refused exactly when an edge wouldn't fit, or a size or a margin
-  is negative.
-- Every refused call gets the `Refusal` given under Calls. If a size or a margin is negative and an
-  edge would overflow too, it's refused for being negative.
-- No call panics, runs out of stack or runs forever.
-
-Where the proofs stop:
-- The checks measure columns and lines separately, and not distances along a diagonal.
-- The edges of a `Rect { … }` that you write yourself are checked at run time, and a bad one panics.
-- If your own code says `must not panic`, Stet still warns you of unproved guards in these calls, and
-  won't release it. `must only panic explicitly` covers just your own code.
-- The refusals' messages, and the values of `min_coordinate` and `max_coordinate`, are only tested.
-- No limit on time or memory is proved. It's only tested that large shapes with small answers stay
-  cheap: ladders, combs and a layer of wires, and hidden crossings, many pieces,
-  many tiles, many corners and far-apart pads in tests/cost/. That folder also limits the memory
-  for pieces and crowded cells, and test/peak_memory.stet keeps the 20,000 upright wires under 400 MB.
-  The other times and sizes under Speed are only measured.
-
-The tests also compare the operations with a plain set of cells (tests/model.tests), on generated
-shapes near the origin and against the grid's edges. Combining, searching and measuring are compared
-on shapes that are stretched over the whole grid too.
+So a program that builds 20,000 upright wires in 10 million rectangles peaks at 150 MB, at 260 MB if it
+splits them, and at 360 MB if it finds their crowded cells. Either call takes 460 MB on 2.25 million
+dots, and `crowded_cells` takes 340 MB on a mesh with 4 million holes.
 
 ## Changing the package
-A user's program checks the package's `must not panic` again, with less help from its claims. So
-`stet prove` can pass here on a package that can't be added. Run all of these, from this folder:
-- `stet prove --thorough`
-- `stet test --thorough --scripts`, whose test/new_program.sh adds the package to a new program
-- `slow/callers.sh`, which releases and runs the examples above in a new program, and checks that no
-  call warns code under `must not panic` about the stack. Add any new call to its list.
+Start at regions.stet, which says what a region is and which file has each call. Laws about several
+calls are in proved.stet, and lemmas are in proofs/. The tests of answers are in tests/, with the plain
+model in tests/model.tests, and the tests of each call's time and memory are in tests/cost/.
+
+A user's program checks the package's `must not panic` again, with less help from its claims, so
+`stet prove` can pass here on a package that can't be added. Run all of these from this folder:
+- `stet prove --thorough` proves the claims.
+- `stet test --thorough --scripts` runs the tests, and adds the package to a new program.
+- `slow/callers.sh` releases and runs the examples above in a new program, and checks that no call warns
+  code under `must not panic` about the stack. Add any new call to its list.
