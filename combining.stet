@@ -101,6 +101,7 @@ fn Region.next_change(
 
   var last_row = row, end = from, at_row = at
   while end < limit {
+    // The lines so far match `row` wherever it matters, and so does the last row that was read.
     invariant every x: Int, line: Int {
       if from <= line < end and rows.covers(other, x) != settling {
         @covers(x, line) == rows.covers(row, x)
